@@ -1,0 +1,16 @@
+# Notes
+
+## Open questions
+- **Is a narrow type a declared range?** SPEC.md says that a field with no declared range accepts every value. We take that as every value of the field's type, read from the whole register. So a plain `u8` accepts 0 to 255 and not 256, and a plain `i32` accepts -1 only if it's sign-extended to 64 bits. The other reading would let a caller pass bits that the author never declared. `Int` and `u64` accept all 2^64 patterns.
+- **What about a rule that isn't a range,** such as `it % 8 == 0` or `start < end`? SPEC.md doesn't say. We refuse the record, because leaving the rule out would let through calls that its author forbade.
+
+## Rules that must always hold
+1. A filter lets a call through exactly when every argument is within its field's range, whether the field is signed or unsigned.
+2. No bound that I declare is widened, narrowed or dropped, even at the edge of a 32-bit half or of 64 bits.
+3. No jump points beyond the end of the filter, and every run ends by accepting or rejecting.
+4. A field with no declared range accepts every value.
+5. If my record has a pointer, a slice or a borrowed value, I get no filter, and I'm told the name of each such field.
+
+## Other rules
+- A range that holds no value isn't refused. Its filter rejects every call.
+- A refusal lists the fields in their order, with one reason for each, and then the record's own rules that aren't ranges.
