@@ -1,0 +1,36 @@
+fn in_register_2(half: Half, relation: Relation, constant: u32) -> Comparison {
+  Comparison { register: 2, half, relation, constant }
+}
+
+fn call_with(word: u64) -> Registers { [0, 0, word, 0, 0, 0] }
+
+test "a comparison reads one half of one register" {
+  call = call_with(0x0000_0005_0000_0009)
+  expect in_register_2(:high, :above, 4).holds(call)
+  expect not in_register_2(:high, :above, 5).holds(call)
+  expect in_register_2(:low, :below, 10).holds(call)
+  expect not in_register_2(:low, :below, 9).holds(call)
+}
+
+test "only the signed relations read the top bit as a sign" {
+  call = call_with(0x8000_0000_0000_0000)
+  expect in_register_2(:high, :above, 0).holds(call)
+  expect not in_register_2(:high, :below, 0).holds(call)
+  expect in_register_2(:high, :signed_below, 0).holds(call)
+  expect not in_register_2(:high, :signed_above, 0).holds(call)
+  expect in_register_2(:low, :signed_above, 0xffff_ffff).holds(call)
+}
+
+test "the smallest programs give one answer" (registers: Registers) {
+  expect Program.accept_all().accepts(registers)
+  expect not Program.reject_all().accepts(registers)
+}
+
+test "an exception spares a call from one comparison, and not from the later ones" {
+  var program = Program.accept_all()
+  program.reject_if(in_register_2(:low, :above, 9))
+  program.reject_if_unless(in_register_2(:low, :below, 5), in_register_2(:high, :above, 0))
+  expect program.accepts(call_with(5)) and not program.accepts(call_with(4))
+  expect program.accepts(call_with(0x1_0000_0004))
+  expect not program.accepts(call_with(0x1_0000_000a))
+}
