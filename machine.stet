@@ -62,6 +62,34 @@ pub fn Program.accepts(self, registers: Registers) -> Bool {
   }
 }
 
+Comparison is Shown {
+  fn text(self) -> Text {
+    operand = "r{@register}.{@half.name}"
+    match @relation {
+      :below => "{operand} < 0x{@constant.hex(8)}"
+      :above => "{operand} > 0x{@constant.hex(8)}"
+      :signed_below => "signed {operand} < {i32.wrap(@constant)}"
+      :signed_above => "signed {operand} > {i32.wrap(@constant)}"
+    }
+  }
+}
+
+// A listing, with one numbered instruction on each line.
+Program is Shown {
+  fn text(self) -> Text {
+    var lines = List<Text>()
+    for at, instruction in @instructions {
+      lines.push(match instruction {
+        :jump_if(comparison, skip) => "{at}: if {comparison} jump to {at + 1 + skip}"
+        :accept => "{at}: accept"
+        :reject => "{at}: reject"
+      })
+    }
+
+    lines.join("\n")
+  }
+}
+
 // A program is built from its end, so each jump's target is there before the jump is.
 
 internal fn Program.accept_all() -> Program {

@@ -34,3 +34,18 @@ test "an exception spares a call from one comparison, and not from the later one
   expect program.accepts(call_with(0x1_0000_0004))
   expect not program.accepts(call_with(0x1_0000_000a))
 }
+
+test "a listing shows where each jump lands" {
+  var program = Program.accept_all()
+  program.reject_if_unless(in_register_2(:low, :below, 16), in_register_2(:high, :signed_above, 0))
+  program.reject_if(in_register_2(:high, :signed_below, 0xffff_fffe))
+  program.reject_if(in_register_2(:low, :above, 0xffff_fffe))
+  expect "{program}" == """
+    0: if r2.low > 0xfffffffe jump to 5
+    1: if signed r2.high < -2 jump to 5
+    2: if signed r2.high > 0 jump to 4
+    3: if r2.low < 0x00000010 jump to 5
+    4: accept
+    5: reject
+    """
+}
