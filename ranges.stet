@@ -1,0 +1,125 @@
+// Turns ranges of 64-bit values into comparisons on their halves.
+
+import ./machine {
+  Comparison, Half, Program, Register, Registers, Relation, register_count, verdict,
+}
+
+// The values that one register may hold, from low to high inclusive. It's empty if low > high.
+internal data Range { is_signed: Bool, low: i128, high: i128 }
+  where low >= smallest(is_signed), high <= largest(is_signed)
+
+fn smallest(is_signed: Bool) -> i128 {
+  if is_signed { Int.min_value() } else { 0 }
+}
+
+fn largest(is_signed: Bool) -> i128 {
+  if is_signed { i128(Int.max_value()) } else { i128(u64.max_value()) }
+}
+
+// Returns the filter for these ranges. The first is for register 0, the next for 1, and so on.
+internal fn translate(ranges: [Range]) -> Program {
+  require ranges.size <= register_count
+
+  claim every registers: Registers {
+    result.accepts(registers) == every at, range in ranges { range.admits(registers[at]) }
+  }
+
+  claim never panics
+  claim terminates
+
+  var program = Program.accept_all()
+  for register, range in reverse ranges {
+    invariant every registers: Registers {
+      verdict(program.instructions, registers)
+        == every at in register..ranges.size { ranges[at].admits(registers[at]) }
+    }
+
+    enforce_range(edit program, register, range)
+  }
+
+  program
+}
+
+fn enforce_range(edit program: Program, register: Register, range: Range) {
+  claim every registers: Registers {
+    verdict(program.instructions, registers)
+      == (verdict(old program.instructions, registers) and range.admits(registers[register]))
+  }
+
+  if range.low > range.high {
+    program = Program.reject_all()
+    return
+  }
+
+  // Read as unsigned, a negative value is above every signed bound. So a range that has no negative
+  // values can be compared that way, which saves a comparison if it starts at 0.
+  is_signed = range.low < 0
+  enforce_bound(edit program, register, is_signed, :upper, u64.wrap(range.high))
+  enforce_bound(edit program, register, is_signed, :lower, u64.wrap(range.low))
+}
+
+table Side | outside: Relation | signed_outside: Relation | inside: Relation
+    | signed_inside: Relation {
+  lower | :below | :signed_below | :above | :signed_above
+  upper | :above | :signed_above | :below | :signed_below
+}
+
+// The high halves decide unless they're equal, and then the low halves do. A low half has no sign.
+fn enforce_bound(
+  edit program: Program,
+  register: Register,
+  is_signed: Bool,
+  side: Side,
+  bound: u64,
+) {
+  claim every registers: Registers {
+    verdict(program.instructions, registers)
+      == (verdict(old program.instructions, registers) and match side {
+        :lower => value_of(registers[register], is_signed) >= value_of(bound, is_signed)
+        :upper => value_of(registers[register], is_signed) <= value_of(bound, is_signed)
+      })
+  }
+
+  (outside, inside) = if is_signed {
+    (side.signed_outside, side.signed_inside)
+  } else {
+    (side.outside, side.inside)
+  }
+
+  high_outside = compare(register, :high, outside, bound)
+  high_inside = compare(register, :high, inside, bound)
+  low_outside = compare(register, :low, side.outside, bound)
+
+  if can_hold(low_outside) {
+    if can_hold(high_inside) {
+      program.reject_if_unless(low_outside, high_inside)
+    } else {
+      program.reject_if(low_outside)
+    }
+  }
+
+  if can_hold(high_outside) { program.reject_if(high_outside) }
+}
+
+fn compare(register: Register, half: Half, relation: Relation, bound: u64) -> Comparison {
+  Comparison { register, half, relation, constant: half.of(bound) }
+}
+
+// A comparison such as "below 0" never holds, so it needs no instruction.
+fn can_hold(comparison: Comparison) -> Bool {
+  comparison.constant != match comparison.relation {
+    :below => 0
+    :above => 0xffff_ffff
+    :signed_below => 0x8000_0000
+    :signed_above => 0x7fff_ffff
+  }
+}
+
+// What a range means, in whole numbers and with no mention of halves.
+internal spec fn Range.admits(self, word: u64) -> Bool {
+  @low <= value_of(word, @is_signed) <= @high
+}
+
+internal spec fn value_of(word: u64, is_signed: Bool) -> Int {
+  if is_signed and word >= 1 << 63 { word - (1 << 64) } else { word }
+}

@@ -1,0 +1,78 @@
+import arrays
+
+fn signed(low: Int, high: Int) -> Range { Range { is_signed: true, low, high } }
+
+fn unsigned(low: u64, high: u64) -> Range { Range { is_signed: false, low, high } }
+
+// The plain version, which compares whole registers.
+fn is_within(range: Range, word: u64) -> Bool {
+  value = if range.is_signed { i128(Int.wrap(word)) } else { i128(word) }
+  range.low <= value <= range.high
+}
+
+fn range_of_words(is_signed: Bool, low: u64, high: u64) -> Range {
+  if is_signed { signed(Int.wrap(low), Int.wrap(high)) } else { unsigned(low, high) }
+}
+
+// Every word whose halves are both at or beside an edge, signed or unsigned.
+fn edge_words() -> List<u64> {
+  halves: List<u64> = [0, 1, 0x7fff_ffff, 0x8000_0000, 0xffff_fffe, 0xffff_ffff]
+  halves.flat_map(high => halves.map(low => (high << 32) | low))
+}
+
+test "a bound is exact at every edge of either half" {
+  words = edge_words()
+  is_signed = each(false, true)
+  for low in words {
+    for high in words {
+      range = range_of_words(is_signed, low, high)
+      program = translate([range])
+      for word in words {
+        expect program.accepts([word, 0, 0, 0, 0, 0]) == is_within(range, word)
+      }
+    }
+  }
+}
+
+test "each register is held to its own range" (bounds: [(Bool, u64, u64); 6], word: u64) {
+  ranges = bounds.map(((is_signed, a, b)) => {
+    range = range_of_words(is_signed, a, b)
+    if range.low <= range.high { range } else { range_of_words(is_signed, b, a) }
+  })
+
+  program = translate(ranges)
+  allowed = arrays.map([0, 1, 2, 3, 4, 5], at => u64.wrap(ranges[at].low))
+  expect program.accepts(allowed)
+  for at, range in ranges {
+    for tried in [word, u64.wrap(range.low - 1), u64.wrap(range.high), u64.wrap(range.high + 1)] {
+      var registers = copy allowed
+      registers[at] = tried
+      expect program.accepts(registers) == is_within(range, tried)
+    }
+  }
+}
+
+test "a whole register's range needs no comparison" {
+  program = translate([signed(Int.min_value(), Int.max_value()), unsigned(0, u64.max_value())])
+  expect program.instructions == [:accept, :reject]
+}
+
+test "a small range from 0 takes two comparisons, signed or not" {
+  expect "{translate([each(signed(0, 7), unsigned(0, 7))])}" == """
+    0: if r0.high > 0x00000000 jump to 3
+    1: if r0.low > 0x00000007 jump to 3
+    2: accept
+    3: reject
+    """
+}
+
+test "an empty range rejects every call" (registers: Registers) {
+  expect not translate([unsigned(0, 9), signed(1, 0), signed(-5, 5)]).accepts(registers)
+}
+
+test "the longest program has six comparisons for each register" {
+  program = translate(List.filled(6, signed(-5, 5)))
+  expect program.instructions.size == 38
+  expect program.accepts([u64.wrap(-5), 5, 0, 0, 0, 5])
+  expect not program.accepts([u64.wrap(-5), 5, 0, 0, 0, 6])
+}
