@@ -16,6 +16,28 @@ fn largest(is_signed: Bool) -> i128 {
   if is_signed { i128(Int.max_value()) } else { i128(u64.max_value()) }
 }
 
+// Leaves only the values that are at least the bound, or above it if it's open.
+internal fn Range.raise_low(edit self, bound: i128, is_open: Bool) {
+  claim @is_signed == old @is_signed
+  claim every value: i128 {
+    @has(value) == ((old self).has(value) and if is_open { value > bound } else { value >= bound })
+  }
+
+  // No value is above `high`, so a bound past it leaves none either way, and `min` can't change the
+  // outcome. It keeps the sum from overflowing.
+  @low = max(@low, if is_open { min(bound, @high) + 1 } else { bound })
+}
+
+// Leaves only the values that are at most the bound, or below it if it's open.
+internal fn Range.lower_high(edit self, bound: i128, is_open: Bool) {
+  claim @is_signed == old @is_signed
+  claim every value: i128 {
+    @has(value) == ((old self).has(value) and if is_open { value < bound } else { value <= bound })
+  }
+
+  @high = min(@high, if is_open { max(bound, @low) - 1 } else { bound })
+}
+
 // Returns the filter for these ranges. The first is for register 0, the next for 1, and so on.
 internal fn translate(ranges: [Range]) -> Program {
   require ranges.size <= register_count
@@ -116,9 +138,9 @@ fn can_hold(comparison: Comparison) -> Bool {
 }
 
 // What a range means, in whole numbers and with no mention of halves.
-internal spec fn Range.admits(self, word: u64) -> Bool {
-  @low <= value_of(word, @is_signed) <= @high
-}
+internal spec fn Range.admits(self, word: u64) -> Bool { @has(value_of(word, @is_signed)) }
+
+internal spec fn Range.has(self, value: Int) -> Bool { @low <= value <= @high }
 
 internal spec fn value_of(word: u64, is_signed: Bool) -> Int {
   if is_signed and word >= 1 << 63 { word - (1 << 64) } else { word }

@@ -76,3 +76,28 @@ test "the longest program has six comparisons for each register" {
   expect program.accepts([u64.wrap(-5), 5, 0, 0, 0, 5])
   expect not program.accepts([u64.wrap(-5), 5, 0, 0, 0, 6])
 }
+
+test "narrowing keeps the tighter bound, and steps inside an open one" {
+  var range = signed(-10, 10)
+  range.raise_low(-20, false)
+  range.lower_high(11, true)
+  expect range == signed(-10, 10)
+  range.raise_low(-3, true)
+  range.lower_high(4, false)
+  expect range == signed(-2, 4)
+}
+
+test "a bound far outside the register leaves every value or none" (word: u64) {
+  is_open = each(false, true)
+  var range = unsigned(0, u64.max_value())
+  range.raise_low(i128.min_value(), is_open)
+  range.lower_high(i128.max_value(), is_open)
+  expect is_within(range, word)
+  if each(false, true) {
+    range.raise_low(i128.max_value(), is_open)
+  } else {
+    range.lower_high(i128.min_value(), is_open)
+  }
+
+  expect not translate([range]).accepts([word, 0, 0, 0, 0, 0])
+}
