@@ -1,0 +1,119 @@
+// Walks a record type, and finds the range that each field declares.
+
+import type_parts { End, Rule }
+import ./ranges { Range }
+
+// Why a field can't be filtered. `not_a_range` holds the rule as its author wrote it.
+pub type Reason = not_an_integer | not_a_range(Text) | no_register
+
+internal type Reading = range(Range) | refused(Reason)
+
+internal data Field { name: Text, reading: Reading }
+
+// `other_rules` has the record's own conditions that aren't a range on one field.
+internal data Record { name: Text, fields: List<Field>, other_rules: List<Text> }
+
+// This trait isn't public, since a user's line for it could skip a field or misreport a range.
+internal trait Argument reads {
+  reading() -> Reading
+
+  else "Describe the arguments as a `data` record, and make any distinct type in it `pub`."
+}
+
+// A record's claims are hidden from a trait that only reads, so a range in one would be dropped. A
+// record that anyone can build has no claims, and only such a record meets this trait.
+internal trait Unclaimed builds {
+  else "Describe the arguments as a `data` record, with its ranges in `where` conditions."
+}
+
+every record of Argument is Unclaimed {}
+
+internal fn walk<R: Unclaimed + record of Argument>() -> Record {
+  rules = R.facts.rules
+  var fields = List<Field>()
+  for part<F> in R {
+    own_rules = rules.filter(rule => rule.range?.part == part.name)
+    name = if R.facts.is_tuple { "{part.index}" } else { Text(part.name) }
+    fields.push(Field { name, reading: narrowed(F.reading(), own_rules) })
+  }
+
+  other_rules = rules.filter(rule => rule.range is none).map(rule => Text(rule.source))
+  Record { name: R.facts.name, fields, other_rules }
+}
+
+Int is Argument {
+  fn reading() -> Reading { signed(Int.min_value(), Int.max_value()) }
+}
+
+i32 is Argument {
+  fn reading() -> Reading { signed(i32.min_value(), i32.max_value()) }
+}
+
+i16 is Argument {
+  fn reading() -> Reading { signed(i16.min_value(), i16.max_value()) }
+}
+
+i8 is Argument {
+  fn reading() -> Reading { signed(i8.min_value(), i8.max_value()) }
+}
+
+u64 is Argument {
+  fn reading() -> Reading { unsigned(u64.max_value()) }
+}
+
+u32 is Argument {
+  fn reading() -> Reading { unsigned(u32.max_value()) }
+}
+
+u16 is Argument {
+  fn reading() -> Reading { unsigned(u16.max_value()) }
+}
+
+u8 is Argument {
+  fn reading() -> Reading { unsigned(u8.max_value()) }
+}
+
+Bool is Argument {
+  fn reading() -> Reading { unsigned(1) }
+}
+
+// A refined or distinct type narrows the type beneath it.
+every wrapper of Argument is Argument {
+  fn reading() -> Reading {
+    for _part<F> in Self { return narrowed(F.reading(), Self.facts.rules) }
+    panic("a wrapper has one part")
+  }
+}
+
+every other type is Argument {
+  fn reading() -> Reading { :refused(:not_an_integer) }
+}
+
+fn signed(low: Int, high: Int) -> Reading { :range(Range { is_signed: true, low, high }) }
+
+fn unsigned(high: u64) -> Reading { :range(Range { is_signed: false, low: 0, high }) }
+
+fn narrowed(reading: Reading, rules: [Rule]) -> Reading {
+  :range(whole) = reading else return reading
+  var range = whole
+  for rule in rules {
+    range = narrowed_by(range, rule) else return :refused(:not_a_range(rule.source))
+  }
+
+  :range(range)
+}
+
+// Returns none unless the rule only puts integer bounds on a value.
+fn narrowed_by(take range: Range, rule: Rule) -> Range? {
+  declared = try rule.range
+  if declared.unit is not :number { return none }
+  if declared.low is some(end) { range.raise_low(try bound_of(end), end.is_open) }
+  if declared.high is some(end) { range.lower_high(try bound_of(end), end.is_open) }
+  range
+}
+
+// `whole` is an Int, so a u64's bound of 2^63 or more only comes as decimal digits.
+fn bound_of(end: End) -> i128? {
+  if end.whole is some(whole) { return whole }
+  i128.parse(end.words) catch _ { return none }
+}
