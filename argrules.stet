@@ -17,6 +17,23 @@ pub type Problem = field(name: Text, reason: Reason) | record_rule(Text)
 // Says why a record has no filter.
 pub data Refusal { record: Text, problems: List<Problem> }
 
+Refusal is Shown {
+  fn text(self) -> Text {
+    "can't filter {@record}: {@problems.map(describe).join("; ")}"
+  }
+}
+
+fn describe(problem: Problem) -> Text {
+  match problem {
+    :field(name, :pointer) =>
+      "{name} is a pointer, a slice or a borrow, which a filter can't follow"
+    :field(name, :not_an_integer) => "{name} isn't an integer that fits in a register"
+    :field(name, :not_a_range(rule)) => "{name} has the rule `{rule}`, which isn't a constant range"
+    :field(name, :no_register) => "{name} comes after the last of the {register_count} registers"
+    :record_rule(rule) => "the rule `{rule}` isn't a constant range on one field"
+  }
+}
+
 // Returns the filter for R, whose first field is register 0, and so on. If it's called in a
 // constant, a refusal stops the build.
 pub fn generate<R: Unclaimed + record of Argument>() -> Program fails Refusal {
@@ -33,6 +50,16 @@ fn filter_for(record: Record) -> Program fails Refusal {
     every registers: Registers {
       result.accepts(registers) == every at, field in record.fields {
         field.reading is :range(range) and range.admits(registers[at])
+      }
+    }
+  }
+
+  // Each field that can't be read is named, and no other is called a pointer.
+  claim if fails Refusal { problems: found, .. } {
+    every name: Text, reason: Reason {
+      if reason is not :no_register {
+        found.has(:field(name, reason))
+          == record.fields.has(Field { name, reading: :refused(reason) })
       }
     }
   }

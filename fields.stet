@@ -1,10 +1,11 @@
 // Walks a record type, and finds the range that each field declares.
 
-import type_parts { End, Rule }
+import type_parts { End, Optional, Read, Rule, Slice }
 import ./ranges { Range }
 
-// Why a field can't be filtered. `not_a_range` holds the rule as its author wrote it.
-pub type Reason = not_an_integer | not_a_range(Text) | no_register
+// Why a field can't be filtered. `pointer` covers slices, borrows and owners of memory too, and
+// `not_a_range` holds the rule as its author wrote it.
+pub type Reason = pointer | not_an_integer | not_a_range(Text) | no_register
 
 internal type Reading = range(Range) | refused(Reason)
 
@@ -75,6 +76,57 @@ u8 is Argument {
 
 Bool is Argument {
   fn reading() -> Reading { unsigned(1) }
+}
+
+Read<T> is Argument {
+  fn reading() -> Reading { :refused(:pointer) }
+}
+
+Slice<T> is Argument {
+  fn reading() -> Reading { :refused(:pointer) }
+}
+
+Str is Argument {
+  fn reading() -> Reading { :refused(:pointer) }
+}
+
+Box<T> is Argument {
+  fn reading() -> Reading { :refused(:pointer) }
+}
+
+Frozen<T: Owned> is Argument {
+  fn reading() -> Reading { :refused(:pointer) }
+}
+
+Text is Argument {
+  fn reading() -> Reading { :refused(:pointer) }
+}
+
+Path is Argument {
+  fn reading() -> Reading { :refused(:pointer) }
+}
+
+List<T> is Argument {
+  fn reading() -> Reading { :refused(:pointer) }
+}
+
+Deque<T> is Argument {
+  fn reading() -> Reading { :refused(:pointer) }
+}
+
+Set<T: Key> is Argument {
+  fn reading() -> Reading { :refused(:pointer) }
+}
+
+Map<K: Key, V> is Argument {
+  fn reading() -> Reading { :refused(:pointer) }
+}
+
+// A pointer that may be null is still a pointer.
+Optional<T: Argument> is Argument {
+  fn reading() -> Reading {
+    :refused(if T.reading() is :refused(:pointer) { :pointer } else { :not_an_integer })
+  }
 }
 
 // A refined or distinct type narrows the type beneath it.

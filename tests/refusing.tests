@@ -2,6 +2,56 @@
 
 import argrules { Refusal }
 
+fn pointers(names: [Str]) -> List<argrules.Problem> { names.map(name => :field(name, :pointer)) }
+
+data Write { descriptor: u32, buffer: [u8], label: Str, flags: u8 where it <= 7, count: read Int }
+
+test "each slice and borrow is named, and no other field is" {
+  problems = pointers(["buffer", "label", "count"])
+  expect argrules.generate<Write>() fails Refusal { record: "Write", problems }
+}
+
+data Owners {
+  a: Box<Int>,
+  b: Frozen<u8>,
+  c: Text,
+  d: Path,
+  e: List<u8>,
+  f: Deque<u8>,
+  g: Set<u8>,
+  h: Map<u8, Text>,
+}
+
+test "an owner of memory is a pointer, even past the last register" {
+  problems = pointers(["a", "b", "c", "d", "e", "f", "g", "h"])
+  expect argrules.generate<Owners>() fails Refusal { record: "Owners", problems }
+}
+
+type Small = u8 where it < 8
+type Name = distinct Text
+
+data Disguised {
+  a: Text where it.size < 9,
+  b: Name,
+  c: Str?,
+  d: Box<Small>,
+  e: read Small,
+  f: List<Str>,
+} where f.size <= 2
+
+test "a range, a new name or an optional doesn't hide a pointer" {
+  problems = pointers(["a", "b", "c", "d", "e", "f"])
+  expect argrules.generate<Disguised>() fails Refusal { record: "Disguised", problems }
+}
+
+data Vector { base: [u8] }
+data Nested { a: Vector, b: [Str; 2], c: fn(Int) -> Int }
+
+test "a pointer inside another value is refused with that value" {
+  problems: List<argrules.Problem> = ["a", "b", "c"].map(name => :field(name, :not_an_integer))
+  expect argrules.generate<Nested>() fails Refusal { record: "Nested", problems }
+}
+
 type Mode = fast | slow
 type Price = Decimal(2)
 
@@ -44,4 +94,21 @@ test "a tuple's fields are named by position" {
     problems: [:field("1", :not_an_integer)],
     ..,
   }
+}
+
+data Everything { a: Str, b: F32, c: Aligned, d: u8, e: u8, f: u8, g: u8 } where d < e
+
+test "the message gives every problem at once" {
+  _ = argrules.generate<Everything>() catch refusal {
+    expect "{refusal}"
+      == "can't filter Everything: "
+        + "a is a pointer, a slice or a borrow, which a filter can't follow; "
+        + "b isn't an integer that fits in a register; "
+        + "c has the rule `it % 8 == 0`, which isn't a constant range; "
+        + "g comes after the last of the 6 registers; "
+        + "the rule `d < e` isn't a constant range on one field"
+    return
+  }
+
+  panic("Everything wasn't refused")
 }
