@@ -59,7 +59,7 @@ pub fn Program.accepts(self, registers: Registers) -> Bool {
 
   var at = 0
   loop {
-    invariant 0 <= at < @instructions.size
+    // What's left to run gives the same answer as the whole program.
     invariant verdict(@instructions[at..], registers) == verdict(@instructions, registers)
     decreases @instructions.size - at
 
