@@ -2,6 +2,8 @@
 
 pub module
 
+must only panic explicitly
+
 pub const register_count = 6
 
 pub type Register = Int where 0 <= it < register_count
