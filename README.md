@@ -43,7 +43,7 @@ A range is a `where` that compares the value with constants, by `<`, `<=`, `==`,
 
 | Problem | When |
 |-|-|
-| `:field(name, :pointer)` | The field is a slice, a `Str`, a `read T`, an owner of memory such as a `Box`, a `Text` or a `List`, or an optional one of those |
+| `:field(name, :pointer)` | The field is a slice, a `Str`, a `read T`, a `Box`, `Frozen`, `Text`, `Path`, `List`, `Deque`, `Set` or `Map`, or an optional one of those |
 | `:field(name, :not_an_integer)` | It's any other type that isn't allowed above, such as a float, an `i128`, a variant, an array or a record |
 | `:field(name, :not_a_range(rule))` | It has a rule that isn't a range, such as `it % 8 == 0` |
 | `:field(name, :no_register)` | It comes after the sixth field |
@@ -55,6 +55,7 @@ Stet doesn't report every way to write a range as one, and those that it doesn't
 |-|-|
 | `it is 0..=7` | `0 <= it <= 7` |
 | `it < u64.max_value()`, or any bound that calls a function | `it < 0xffff_ffff_ffff_ffff` |
+| `it < a and it < b`, where `a` or `b` is 2^63 or more | Just the tighter bound |
 | `where a < 3 and b < 9` on a record | `where a < 3, b < 9` |
 
 ## The machine
