@@ -1,5 +1,3 @@
-import arrays
-
 fn signed(low: Int, high: Int) -> Range { Range { is_signed: true, low, high } }
 
 fn unsigned(low: u64, high: u64) -> Range { Range { is_signed: false, low, high } }
@@ -41,7 +39,8 @@ test "each register is held to its own range" (bounds: [(Bool, u64, u64); 6], wo
   })
 
   program = translate(ranges)
-  allowed = arrays.map([0, 1, 2, 3, 4, 5], at => u64.wrap(ranges[at].low))
+  var allowed: Registers = [0; 6]
+  for at, range in ranges { allowed[at] = u64.wrap(range.low) }
   expect program.accepts(allowed)
   for at, range in ranges {
     for tried in [word, u64.wrap(range.low - 1), u64.wrap(range.high), u64.wrap(range.high + 1)] {
