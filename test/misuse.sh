@@ -1,0 +1,56 @@
+#!/bin/sh
+# Some records must not compile with `generate`, because the package couldn't see all of their
+# ranges. Each case is a user's program, which has to be refused for the reason that's given.
+set -eu
+
+mkdir -p tmp
+folder=$(mktemp -d tmp/misuse.XXXXXX)
+trap 'rm -r "$folder"' EXIT
+
+# Asks for the filter of a record `Call`, which standard input declares.
+prove_call() {
+  {
+    echo 'import argrules'
+    cat
+    echo 'fn main() { Console.print("{argrules.generate<Call>()}") }'
+  } > "$folder/call.stet"
+  stet prove "$folder/call.stet" > "$folder/report" 2>&1
+}
+
+fail() {
+  echo "$1"
+  cat "$folder/report"
+  exit 1
+}
+
+# Takes a title, and the words that the error has to contain.
+is_refused() {
+  if prove_call; then fail "$1: it compiled"; fi
+  grep -qF "$2" "$folder/report" || fail "$1: the error doesn't say \"$2\""
+}
+
+# Without this case, a mistake in the script's own program could pass for a refusal.
+prove_call <<'END' || fail "a plain record: it didn't compile"
+data Call { flags: Int where 0 <= it <= 7 }
+END
+
+unclaimed="doesn't meet the trait \`fields.Unclaimed\`"
+
+is_refused "a claim on a read-only field" "$unclaimed" <<'END'
+pub type Call { pub readonly flags: Int }
+  claim 0 <= @flags <= 7
+END
+
+is_refused "a claim on a private field" "$unclaimed" <<'END'
+type Call { pub descriptor: u32, flags: Int }
+  claim 0 <= @flags <= 7
+END
+
+is_refused "a refinement of a whole record" "doesn't have that shape" <<'END'
+data Plain { flags: Int }
+type Call = Plain where 0 <= it.flags <= 7
+END
+
+is_refused "a refinement of a whole tuple" "doesn't have that shape" <<'END'
+type Call = (Int, Int) where 0 <= it.0 <= 7
+END
