@@ -146,6 +146,8 @@ fn signed(low: Int, high: Int) -> Reading { :range(Range { is_signed: true, low,
 fn unsigned(high: u64) -> Reading { :range(Range { is_signed: false, low: 0, high }) }
 
 fn narrowed(reading: Reading, rules: [Rule]) -> Reading {
+  claim is_narrowing(reading, rules, result)
+
   :range(whole) = reading else return reading
   var range = whole
   for rule in rules {
@@ -157,6 +159,14 @@ fn narrowed(reading: Reading, rules: [Rule]) -> Reading {
 
 // Returns none unless the rule only puts integer bounds on a value.
 fn narrowed_by(take range: Range, rule: Rule) -> Range? {
+  claim (result is not none) == is_range(rule)
+  claim if result is some(left) { left.is_signed == (old range).is_signed }
+  claim if result is some(left) {
+    every value: i128 {
+      left.has(value) == ((old range).has(value) and allows(rule, value))
+    }
+  }
+
   declared = try rule.range
   if declared.unit is not :number { return none }
   if declared.low is some(end) { range.raise_low(try bound_of(end), end.is_open) }
@@ -166,6 +176,42 @@ fn narrowed_by(take range: Range, rule: Rule) -> Range? {
 
 // `whole` is an Int, so a u64's bound of 2^63 or more only comes as decimal digits.
 fn bound_of(end: End) -> i128? {
+  claim if end.whole is some(whole) { result is some(bound) and bound == whole }
+  claim if end.whole is none and parsed_int(end.words) is some(number) {
+    if i128.min_value() <= number <= i128.max_value() { result is some(bound) and bound == number }
+  }
+
   if end.whole is some(whole) { return whole }
   i128.parse(end.words) catch _ { return none }
+}
+
+// What a reading becomes under some rules. A refusal stands. A range keeps just the values that
+// every rule allows, or is refused for the first rule that isn't a range.
+spec fn is_narrowing(before: Reading, rules: [Rule], after: Reading) -> Bool {
+  :range(whole) = before else return after == before
+  if rules.first_where(rule => not is_range(rule)) is some(rule) {
+    return after is :refused(:not_a_range(source)) and source == rule.source
+  }
+
+  after is :range(left) and left.is_signed == whole.is_signed and every value: i128 {
+    left.has(value) == (whole.has(value) and every rule in rules { allows(rule, value) })
+  }
+}
+
+spec fn is_range(rule: Rule) -> Bool {
+  rule.range is some(declared)
+    and declared.unit is :number
+    and (if declared.low is some(end) { bound_of(end) is not none })
+    and (if declared.high is some(end) { bound_of(end) is not none })
+}
+
+// What a rule means. One that isn't a range allows nothing, so it can't be left out unnoticed.
+spec fn allows(rule: Rule, value: Int) -> Bool {
+  is_range(rule)
+    and (if rule.range?.low is some(end) and bound_of(end) is some(low) {
+      if end.is_open { low < value } else { low <= value }
+    })
+    and (if rule.range?.high is some(end) and bound_of(end) is some(high) {
+      if end.is_open { value < high } else { value <= high }
+    })
 }

@@ -1,0 +1,37 @@
+// These rules are made by hand, so they include some that the compiler doesn't report today.
+
+fn closed(bound: Int) -> End { End { words: "", whole: bound, is_open: false } }
+
+fn in_words(words: Str) -> End { End { words, whole: none, is_open: false } }
+
+fn at_most(part: Str, end: End, unit: type_parts.Unit = :number) -> Rule {
+  range = type_parts.Range { part, unit, low: none, high: end }
+  Rule { message: none, source: "the limit", range }
+}
+
+fn not_a_range(source: Str) -> Rule { Rule { message: none, source, range: none } }
+
+test "a bound that no Int can hold is read from its digits" {
+  expect bound_of(in_words("18446744073709551615")) == i128(u64.max_value())
+  expect bound_of(in_words("-9223372036854775809")) == i128(Int.min_value()) - 1
+}
+
+// std doesn't claim that `i128.parse` fails on these, so no proof covers them.
+test "a bound that isn't a decimal integer is refused, and not guessed at" {
+  too_large = "170141183460469231731687303715884105728"
+  words = each("", "-", "2.5", "1e3", "5s", "0x10", "1_000", " 7", too_large)
+  rule = at_most("", in_words(words))
+  expect narrowed(unsigned(255), [rule]) == :refused(:not_a_range("the limit"))
+}
+
+test "a limit on a size isn't taken for a limit on the value" {
+  rule = at_most("", closed(7), each(:bytes, :characters, :items))
+  expect narrowed(unsigned(255), [rule]) == :refused(:not_a_range("the limit"))
+}
+
+test "a field is refused for its first rule that isn't a range" {
+  rules = [at_most("", closed(7)), not_a_range("first"), not_a_range("second")]
+  expect narrowed(unsigned(255), rules[..1]) == unsigned(7)
+  expect narrowed(unsigned(255), rules) == :refused(:not_a_range("first"))
+  expect narrowed(:refused(:pointer), rules) == :refused(:pointer)
+}
