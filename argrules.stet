@@ -37,7 +37,7 @@ fn describe(problem: Problem) -> Text {
 // Returns the filter for R, whose first field is register 0, and so on. If it's called in a
 // constant, a refusal stops the build.
 pub fn generate<R: Unclaimed + record of Argument>() -> Program fails Refusal {
-  filter_for(fields.walk<R>())
+  filter_for(fields.walk<R>().apply_rules())
 }
 
 fn filter_for(record: Record) -> Program fails Refusal {

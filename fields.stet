@@ -29,17 +29,54 @@ internal trait Unclaimed builds {
 
 every record of Argument is Unclaimed {}
 
-internal fn walk<R: Unclaimed + record of Argument>() -> Record {
-  rules = R.facts.rules
+// What the compiler reports about a record. Each field has its type's reading, and the record's own
+// `rules` have yet to be applied.
+internal data Declaration { name: Text, fields: List<Field>, rules: List<Rule> }
+
+internal fn walk<R: Unclaimed + record of Argument>() -> Declaration {
   var fields = List<Field>()
   for part<F> in R {
-    own_rules = rules.filter(rule => rule.range?.part == part.name)
     name = if R.facts.is_tuple { "{part.index}" } else { Text(part.name) }
-    fields.push(Field { name, reading: narrowed(F.reading(), own_rules) })
+    fields.push(Field { name, reading: F.reading() })
   }
 
-  other_rules = rules.filter(rule => rule.range is none).map(rule => Text(rule.source))
-  Record { name: R.facts.name, fields, other_rules }
+  Declaration { name: R.facts.name, fields, rules: copy R.facts.rules }
+}
+
+// Gives each of the record's own rules to the one field that it bounds, or else to `other_rules`.
+internal fn Declaration.apply_rules(self) -> Record {
+  claim result.name == @name and result.fields.size == @fields.size
+  claim every at, field in @fields {
+    result.fields[at].name == field.name
+      and is_narrowing(field.reading, @rules_of(at), result.fields[at].reading)
+  }
+
+  claim result.other_rules == @rules_of(none).map(rule => Text(rule.source))
+
+  var fields = List<Field>()
+  for at, field in @fields {
+    fields.push(Field { name: field.name, reading: narrowed(field.reading, @rules_of(at)) })
+  }
+
+  Record { name: @name, fields, other_rules: @rules_of(none).map(rule => Text(rule.source)) }
+}
+
+fn Declaration.rules_of(self, owner: Int?) -> List<Rule> {
+  claim every rule in @rules { result.has(rule) == (@owner_of(rule) == owner) }
+  claim every rule in result { @rules.has(rule) }
+
+  @rules.filter(rule => @owner_of(rule) == owner)
+}
+
+// Returns the position of the field that a rule bounds.
+fn Declaration.owner_of(self, rule: Rule) -> Int? {
+  claim (result is not none) == @fields.any(field => rule.range?.part == field.name)
+  claim if result is some(at) {
+    0 <= at < @fields.size and rule.range?.part == @fields[at].name
+  }
+
+  range = try rule.range
+  @fields.find_where(field => field.name == range.part)
 }
 
 Int is Argument {

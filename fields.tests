@@ -35,3 +35,25 @@ test "a field is refused for its first rule that isn't a range" {
   expect narrowed(unsigned(255), rules) == :refused(:not_a_range("first"))
   expect narrowed(:refused(:pointer), rules) == :refused(:pointer)
 }
+
+fn byte_named(name: Str, high: u64 = 255) -> Field { Field { name, reading: unsigned(high) } }
+
+test "a record's rule goes to the field that it names, and to no other" {
+  declaration = Declaration {
+    name: "Call",
+    fields: [byte_named("a"), byte_named("ab"), byte_named("b")],
+    rules: [at_most("b", closed(9)), not_a_range("a < b"), at_most("a", closed(7))],
+  }
+
+  expect declaration.apply_rules() == Record {
+    name: "Call",
+    fields: [byte_named("a", 7), byte_named("ab"), byte_named("b", 9)],
+    other_rules: ["a < b"],
+  }
+}
+
+test "a range that names no field is kept as a rule of the record, and not dropped" {
+  rule = at_most(each("", "b", "a.size"), closed(7))
+  record = Declaration { name: "Call", fields: [byte_named("a")], rules: [rule] }.apply_rules()
+  expect record == Record { name: "Call", fields: [byte_named("a")], other_rules: ["the limit"] }
+}
