@@ -64,6 +64,13 @@ fn filter_for(record: Record) -> Program fails Refusal {
     }
   }
 
+  // The problems are those of the fields, in their order, and then the record's own rules.
+  claim if fails Refusal { record: name, problems: found } {
+    name == record.name
+      and found
+        == field_problems(record.fields) + record.other_rules.map(rule => Problem.record_rule(rule))
+  }
+
   var declared = List<Range>(), problems = List<Problem>()
   for at, field in record.fields {
     invariant if problems.is_empty() {
@@ -81,4 +88,16 @@ fn filter_for(record: Record) -> Program fails Refusal {
   for rule in record.other_rules { problems.push(:record_rule(rule)) }
   if not problems.is_empty() { fail Refusal { record: record.name, problems } }
   ranges.translate(declared)
+}
+
+// One problem for each unfit field. A field past the last register keeps its own reason, if any.
+spec fn field_problems(described: [Field]) -> [Problem] {
+  field = described.last() else return []
+  earlier = field_problems(described[..described.size - 1])
+  if field.reading is :refused(reason) { return earlier + [:field(field.name, reason)] }
+  if described.size > register_count {
+    earlier + [:field(field.name, :no_register)]
+  } else {
+    earlier
+  }
 }

@@ -107,6 +107,24 @@ test "each field after the sixth is refused" {
   }
 }
 
+data Crowded { z: F64, y: Str, x: u8, w: u8, v: u8, u: u8, t: u8, s: Str, r: u8 }
+  where w < x, x < 9, v < u
+
+test "the fields come in their order with one reason each, and then the record's rules in theirs" {
+  expect argrules.generate<Crowded>() fails Refusal {
+    record: "Crowded",
+    problems: [
+      :field("z", :not_an_integer),
+      :field("y", :pointer),
+      :field("t", :no_register),
+      :field("s", :pointer),
+      :field("r", :no_register),
+      :record_rule("w < x"),
+      :record_rule("v < u"),
+    ],
+  }
+}
+
 test "a tuple's fields are named by position" {
   expect argrules.generate<(u8, F64)>() fails Refusal {
     problems: [:field("1", :not_an_integer)],
