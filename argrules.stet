@@ -5,7 +5,7 @@ pub module
 
 must be proved
 
-import ./fields { Argument, Field, Record, Unclaimed }
+import ./fields { Argument, Declaration, Field, Record, Unclaimed }
 import ./machine { Program, Registers, register_count }
 import ./ranges { Range }
 
@@ -37,7 +37,25 @@ fn describe(problem: Problem) -> Text {
 // Returns the filter for R, whose first field is register 0, and so on. If it's called in a
 // constant, a refusal stops the build.
 pub fn generate<R: Unclaimed + record of Argument>() -> Program fails Refusal {
-  filter_for(fields.walk<R>().apply_rules())
+  spec declared = fields.walk<R>()
+
+  claim succeeds == declared.can_be_filtered()
+  claim if succeeds {
+    every registers: Registers { result.accepts(registers) == declared.permits(registers) }
+  }
+
+  filter_declared(fields.walk<R>())
+}
+
+// A generic function is proved only for the types that it's given. This one isn't generic, so its
+// claims hold for whatever a record declares.
+fn filter_declared(declared: Declaration) -> Program fails Refusal {
+  claim succeeds == declared.can_be_filtered()
+  claim if succeeds {
+    every registers: Registers { result.accepts(registers) == declared.permits(registers) }
+  }
+
+  filter_for(declared.apply_rules())
 }
 
 fn filter_for(record: Record) -> Program fails Refusal {

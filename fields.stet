@@ -1,7 +1,8 @@
 // Walks a record type, and finds the range that each field declares.
 
 import type_parts { End, Optional, Read, Rule, Slice }
-import ./ranges { Range }
+import ./machine { Registers, register_count }
+import ./ranges { Range, value_of }
 
 // Why a field can't be filtered. `pointer` covers slices, borrows and owners of memory too, and
 // `not_a_range` holds the rule as its author wrote it.
@@ -220,6 +221,25 @@ fn bound_of(end: End) -> i128? {
 
   if end.whole is some(whole) { return whole }
   i128.parse(end.words) catch _ { return none }
+}
+
+internal spec fn Declaration.can_be_filtered(self) -> Bool {
+  @fields.size <= register_count
+    and (every field in @fields { field.reading is :range(_) })
+    and every rule in @rules { is_range(rule) and @owner_of(rule) is not none }
+}
+
+// Whether a call meets each field's type and every one of the record's rules.
+internal spec fn Declaration.permits(self, registers: Registers) -> Bool {
+  @fields.size <= register_count
+    and (every at, field in @fields {
+      field.reading is :range(range) and range.admits(registers[at])
+    })
+    and every rule in @rules {
+      @owner_of(rule) is some(at)
+        and @fields[at].reading is :range(range)
+        and allows(rule, value_of(registers[at], range.is_signed))
+    }
 }
 
 // What a reading becomes under some rules. A refusal stands. A range keeps just the values that
