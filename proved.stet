@@ -1,0 +1,70 @@
+// Laws about the filters of real records, from the declaration to the machine's answer. They share
+// nothing with the code that reads a type, which the claims on `generate` take at its word.
+
+import ./argrules { Refusal, generate }
+import ./machine { Registers }
+
+data One<T> { value: T }
+
+data Unranged { a: Int, b: u64, c: Int, d: u64, e: Int, f: u64 }
+
+pub proof fn no_range_accepts_every_value(registers: Registers) {
+  claim generate<Unranged>() succeeds and generate<Unranged>().accepts(registers)
+}
+
+pub proof fn an_unsigned_type_accepts_just_its_values(registers: Registers) {
+  claim generate<One<Bool>>() succeeds
+    and generate<One<Bool>>().accepts(registers) == (registers[0] <= 1)
+  claim generate<One<u8>>() succeeds
+    and generate<One<u8>>().accepts(registers) == (registers[0] <= 0xff)
+  claim generate<One<u16>>() succeeds
+    and generate<One<u16>>().accepts(registers) == (registers[0] <= 0xffff)
+  claim generate<One<u32>>() succeeds
+    and generate<One<u32>>().accepts(registers) == (registers[0] <= 0xffff_ffff)
+}
+
+pub proof fn a_signed_type_accepts_just_its_values(registers: Registers) {
+  spec value = Int.wrap(registers[0])
+
+  claim generate<One<i8>>() succeeds
+    and generate<One<i8>>().accepts(registers) == (-0x80 <= value < 0x80)
+  claim generate<One<i16>>() succeeds
+    and generate<One<i16>>().accepts(registers) == (-0x8000 <= value < 0x8000)
+  claim generate<One<i32>>() succeeds
+    and generate<One<i32>>().accepts(registers) == (-0x8000_0000 <= value < 0x8000_0000)
+}
+
+data Seek { flags: u64 where 0 <= it <= 7, offset: Int where it >= -4096, cookie: u64 }
+
+pub proof fn each_field_goes_with_its_own_register(registers: Registers) {
+  claim generate<Seek>() succeeds
+  claim generate<Seek>().accepts(registers)
+    == (registers[0] <= 7 and Int.wrap(registers[1]) >= -4096)
+}
+
+type Hex = u8 where it < 16
+type Descriptor = distinct Int where 0 <= it < 1024
+
+data Layered { digit: Hex where it > 2, descriptor: Descriptor } where descriptor > 2
+
+pub proof fn ranges_on_the_type_the_field_and_the_record_all_apply(registers: Registers) {
+  claim generate<Layered>() succeeds
+  claim generate<Layered>().accepts(registers)
+    == (3 <= registers[0] <= 15 and 3 <= registers[1] <= 1023)
+}
+
+data Upper { address: u64 where it > 1 << 63 }
+
+pub proof fn a_bound_beyond_every_int_is_exact(registers: Registers) {
+  claim generate<Upper>() succeeds
+  claim generate<Upper>().accepts(registers) == (registers[0] > 1 << 63)
+}
+
+data Write { descriptor: u32, buffer: [u8], label: Str, count: read Int }
+
+pub proof fn slices_and_borrows_are_named() {
+  claim generate<Write>() fails Refusal {
+    problems: [:field("buffer", :pointer), :field("label", :pointer), :field("count", :pointer)],
+    ..,
+  }
+}
