@@ -49,13 +49,19 @@ A range is a `where` that compares the value with constants, by `<`, `<=`, `==`,
 | `:field(name, :no_register)` | It comes after the sixth field |
 | `:record_rule(rule)` | The record has a rule that isn't a range on one field, such as `start < end` |
 
-Stet doesn't report every way to write a range as one, and those that it doesn't are refused too:
+Stet only reports a rule as a range if it compares the value itself with known integers. Those are made from numbers and other such constants, with `min`, `max`, conversions and the operators that don't wrap. Any other spelling is refused as not "a constant range", even if it means one, and so are a few at the edge of `Int`. These are the ones that we know of:
 
 | Instead of | Write |
 |-|-|
 | `it is 0..=7` | `0 <= it <= 7` |
-| `it < u64.max_value()`, or any bound that calls a function | `it < 0xffff_ffff_ffff_ffff` |
-| `it < a and it < b`, where `a` or `b` is 2^63 or more | Just the tighter bound |
+| `it != 0`, `not (it < 3)`, `it + 1 < 5`, `Int(it) < 5` or `is_small(it)` | A comparison of `it` alone, such as `it > 0` |
+| `it < u64.max_value()`, or any bound or constant that calls another function | `it < 0xffff_ffff_ffff_ffff` |
+| `'a' <= it <= 'z'`, or a bound with `~` or a wrapping operator | The numbers, as in `97 <= it <= 122` |
+| `Lim<9>`, with `type Lim<n> = Int where 0 <= it < n`, or any bound that's a parameter of the type or the record | `Int where 0 <= it < 9`, or a `const` for the 9 |
+| `Bool where it == true` | `u8 where it == 1` |
+| `it > 0x7fff_ffff_ffff_ffff`, however that number is written | `it >= 0x8000_0000_0000_0000` |
+| `it < -0x8000_0000_0000_0000`, which no value meets | Another empty range, such as `1 <= it <= 0` |
+| `it < a and it < b`, or any two bounds on the same side, where `a` or `b` is 2^63 or more | Just the tighter bound |
 | `where a < 3 and b < 9` on a record | `where a < 3, b < 9` |
 
 ## The machine

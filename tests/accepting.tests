@@ -1,19 +1,8 @@
 // Filters for records, as a user of the package would write them.
 
 import argrules
-import argrules/machine { Program, Registers }
-
-fn alone(value: i128) -> Registers { [u64.wrap(value), 0, 0, 0, 0, 0] }
-
-// Whether a filter on register 0 accepts both ends, and rejects the values just past them.
-fn spans(program: Program, low: i128, high: i128) -> Bool {
-  program.accepts(alone(low))
-    and program.accepts(alone(high))
-    and not program.accepts(alone(low - 1))
-    and not program.accepts(alone(high + 1))
-}
-
-data One<T> { value: T }
+import argrules/machine { Registers }
+import ./helpers { One, alone, spans }
 
 data Seek { flags: u64 where it <= 7, offset: Int where it >= -4096, cookie: u64 }
 

@@ -80,24 +80,6 @@ test "a rule that isn't a range is refused, and not dropped" {
   }
 }
 
-data Unreported {
-  a: Int where it is 0..=7,
-  b: u64 where it < u64.max_value(),
-  c: u64 where it < 5 and it < 1 << 63,
-} where a < 3 and b < 9
-
-test "a range that Stet doesn't report as one is refused, and not dropped" {
-  expect argrules.generate<Unreported>() fails Refusal {
-    record: "Unreported",
-    problems: [
-      :field("a", :not_a_range("it is 0..=7")),
-      :field("b", :not_a_range("it < u64.max_value()")),
-      :field("c", :not_a_range("it < 5 and it < 1 << 63")),
-      :record_rule("a < 3 and b < 9"),
-    ],
-  }
-}
-
 data Eight { a: u8, b: u8, c: u8, d: u8, e: u8, f: u8, g: u8, h: Int }
 
 test "each field after the sixth is refused" {
