@@ -53,6 +53,26 @@ pub proof fn ranges_on_the_type_the_field_and_the_record_all_apply(registers: Re
     == (3 <= registers[0] <= 15 and 3 <= registers[1] <= 1023)
 }
 
+type Twice = Int where it >= -3, it < 9
+
+pub proof fn each_condition_of_a_type_applies(registers: Registers) {
+  claim generate<One<Twice>>() succeeds
+  claim generate<One<Twice>>().accepts(registers) == (-3 <= Int.wrap(registers[0]) <= 8)
+}
+
+type Aligned = u64 where it < 64, it % 8 == 0
+
+data Span { start: u64, end: u64 } where end < 64, start < end
+
+pub proof fn a_rule_that_is_not_a_range_is_not_dropped() {
+  claim generate<One<Aligned>>() fails Refusal {
+    problems: [:field("value", :not_a_range("it % 8 == 0"))],
+    ..,
+  }
+
+  claim generate<Span>() fails Refusal { problems: [:record_rule("start < end")], .. }
+}
+
 data Upper { address: u64 where it > 1 << 63 }
 
 pub proof fn a_bound_beyond_every_int_is_exact(registers: Registers) {

@@ -105,6 +105,16 @@ test "ranges on the type, the field and the record mean what the language says" 
   expect_agreement<Layers>(argrules.generate<Layers>(), [7, 7, 0, 7, 7, 0], word)
 }
 
+// In each of these, a different condition is the tightest.
+type First = Int where it < 3, it < 7, it < 12
+type Middle = Int where it < 7, it < 3, it < 12
+type Last = distinct Int where it < 12, it < 7, it < 3
+
+test "every condition of a type counts, wherever it comes" (word: u64) {
+  filter = argrules.generate<(First, Middle, Last)>()
+  expect_agreement<(First, Middle, Last)>(filter, [0; 6], word)
+}
+
 test "a tuple's ranges mean what the language says" (word: u64) {
   filter = argrules.generate<(Hex, Int, Descriptor)>()
   expect_agreement<(Hex, Int, Descriptor)>(filter, [0; 6], word)
