@@ -54,3 +54,10 @@ END
 is_refused "a refinement of a whole tuple" "doesn't have that shape" <<'END'
 type Call = (Int, Int) where 0 <= it.0 <= 7
 END
+
+is_refused "a user's own reading for a pointer" "private to its package" <<'END'
+import argrules/fields
+data Buffer { bytes: [u8] }
+Buffer is fields.Argument { fn reading() -> fields.Reading { :refused(:no_register) } }
+data Call { buffer: Buffer }
+END
