@@ -75,10 +75,24 @@ The module `os/argrules/machine` defines it. A `Program` has a list of `instruct
 A `Comparison` tests whether the `high` or `low` half of one of the six registers is `below` or `above` a 32-bit constant. With `signed_below` and `signed_above`, both are read as two's complement.
 
 ## What's proved
-Once a record's fields and bounds have been read, these are proved for all ranges and all values of the registers:
-- The filter accepts a call exactly when each register is within its field's range, signed or unsigned.
-- Applying a bound to a range, open or closed, removes just the values that the bound rules out.
+`generate` starts from what Stet reports about a record: each field's type, and the rules on the type, the field and the record. These are proved for any such report, and for all values of the registers:
+- The filter accepts a call exactly when each register is within its field's range, signed or unsigned, and meets every one of the record's own rules.
+- Applying a list of rules to a range removes just the values that their bounds, open or closed, rule out. If one of them isn't a range, the field is refused for the first such rule.
+- Each of the record's own rules goes to the one field that it names, or else refuses the record.
+- A record is refused exactly when a field was found unfit, a rule was found not to be a range on one field, or there are more than six fields.
+- A refusal lists each unfit field and each field after the sixth, in order and with one reason each, and then the record's rules that aren't ranges on one field. It has nothing else, so it names every field that was found to be a pointer, and calls no other field one.
 - Every jump lands on an instruction of the program, and every run ends with an answer and doesn't panic.
-- A record is refused exactly when a field was found unfit, a rule was found not to be a range, or there are more than six fields. The refusal names every field that was found to be a pointer, and calls no other field one.
 
-Reading the record type is only tested. That's which types count as pointers, each integer type's own range (and so that a field with no range accepts every value), and which bounds a `where` gives to which field. The listing and the refusal's wording are only tested too.
+Gathering that report from a type isn't proved for every record. It's proved for the records in proved.stet, from the declaration to the filter's answer for all registers:
+- `Int` and `u64` fields with no range accept every value. A field of each narrower integer type, or a `Bool`, accepts just that type's values.
+- In a few sample records, each field goes with its own register, the ranges on a type, a field and a record all apply, a bound of 2^63 is exact, and a rule that isn't a range refuses the record.
+- In one more, a slice, a `Str` and a `read Int` are named as pointers.
+
+The proofs trust Stet to report a `where` faithfully, and assume std's claims.
+
+## What's only tested
+- That other records are read correctly. For several, the filter is compared with whether Stet itself will build the record from the same arguments.
+- Which other types count as pointers or aren't integers, and which spellings of a range are refused.
+- That a bound which isn't a decimal integer, or doesn't fit in an `i128`, is refused.
+- That a record with a claim, a refinement of a whole record and a user's own reading for a type don't compile. That's test/misuse.sh, which `stet test --scripts` runs.
+- The listing and the refusal's wording.
