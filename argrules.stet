@@ -55,6 +55,15 @@ fn filter_declared(declared: Declaration) -> Program fails Refusal {
     every registers: Registers { result.accepts(registers) == declared.permits(registers) }
   }
 
+  claim if fails Refusal(refusal) { refusal.explains(declared.apply_rules()) }
+
+  // However many other problems there are, no pointer goes unnamed.
+  claim every field in declared.fields {
+    if field.reading is :refused(:pointer) {
+      fails Refusal { problems: found, .. } and found.has(:field(field.name, :pointer))
+    }
+  }
+
   filter_for(declared.apply_rules())
 }
 
@@ -82,12 +91,7 @@ fn filter_for(record: Record) -> Program fails Refusal {
     }
   }
 
-  // The problems are those of the fields, in their order, and then the record's own rules.
-  claim if fails Refusal { record: name, problems: found } {
-    name == record.name
-      and found
-        == field_problems(record.fields) + record.other_rules.map(rule => Problem.record_rule(rule))
-  }
+  claim if fails Refusal(refusal) { refusal.explains(record) }
 
   var declared = List<Range>(), problems = List<Problem>()
   for at, field in record.fields {
@@ -106,6 +110,13 @@ fn filter_for(record: Record) -> Program fails Refusal {
   for rule in record.other_rules { problems.push(:record_rule(rule)) }
   if not problems.is_empty() { fail Refusal { record: record.name, problems } }
   ranges.translate(declared)
+}
+
+// The problems are those of the fields, in their order, and then the record's own rules.
+spec fn Refusal.explains(self, record: Record) -> Bool {
+  @record == record.name
+    and @problems
+      == field_problems(record.fields) + record.other_rules.map(rule => Problem.record_rule(rule))
 }
 
 // One problem for each unfit field. A field past the last register keeps its own reason, if any.

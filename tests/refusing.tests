@@ -107,6 +107,15 @@ test "the fields come in their order with one reason each, and then the record's
   }
 }
 
+type Eighteen =
+  (Str, Str, Str, Str, Str, Str, Str, Str, Str, Str, Str, Str, Str, Str, Str, Str, Str, Str)
+
+test "a long list of pointers is named to its end" {
+  names = List.filled_by(18, at => "{at}")
+  problems: List<argrules.Problem> = names.map(name => :field(name, :pointer))
+  expect argrules.generate<Eighteen>() fails Refusal { problems, .. }
+}
+
 test "a tuple's fields are named by position" {
   expect argrules.generate<(u8, F64)>() fails Refusal {
     problems: [:field("1", :not_an_integer)],
