@@ -123,6 +123,16 @@ test "a tuple's fields are named by position" {
   }
 }
 
+test "a tuple has no name of its own, so its refusal says what it is" {
+  _ = argrules.generate<(u8, F64)>() catch refusal {
+    expect "{refusal}" == "can't filter a tuple: 1 isn't an integer that fits in a register"
+    expect refusal.record == "a tuple"
+    return
+  }
+
+  panic("the tuple wasn't refused")
+}
+
 data Everything { a: Str, b: F32, c: Aligned, d: u8, e: u8, f: u8, g: u8 } where d < e
 
 test "the message gives every problem at once" {
