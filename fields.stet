@@ -35,6 +35,10 @@ every record of Argument is Unclaimed {}
 internal data Declaration { name: Text, fields: List<Field>, rules: List<Rule> }
 
 internal fn walk<R: Unclaimed + record of Argument>() -> Declaration {
+  // A refusal prints these names, so none may be blank.
+  claim not result.name.is_empty()
+  claim every field in result.fields { not field.name.is_empty() }
+
   var fields = List<Field>()
   for part<F> in R {
     name = if R.facts.is_tuple { "{part.index}" } else { Text(part.name) }

@@ -88,3 +88,7 @@ pub proof fn slices_and_borrows_are_named() {
     ..,
   }
 }
+
+pub proof fn a_tuple_names_its_fields_by_position() {
+  claim generate<(u8, Str)>() fails Refusal { problems: [:field("1", :pointer)], .. }
+}
