@@ -15,4 +15,4 @@
 ## Other rules
 - A range that holds no value isn't refused. Its filter rejects every call.
 - A refusal lists the fields in their order, with one reason for each, and then the record's own rules that aren't ranges.
-- A tuple's fields are named by position, from "0".
+- A refusal calls a tuple "a tuple", and names its fields by position, from "0".

@@ -45,7 +45,8 @@ internal fn walk<R: Unclaimed + record of Argument>() -> Declaration {
     fields.push(Field { name, reading: F.reading() })
   }
 
-  Declaration { name: R.facts.name, fields, rules: copy R.facts.rules }
+  record_name = if R.facts.is_tuple { "a tuple" } else { R.facts.name }
+  Declaration { name: record_name, fields, rules: copy R.facts.rules }
 }
 
 // Gives each of the record's own rules to the one field that it bounds, or else to `other_rules`.
