@@ -42,6 +42,20 @@ pub proof fn each_field_goes_with_its_own_register(registers: Registers) {
     == (registers[0] <= 7 and Int.wrap(registers[1]) >= -4096)
 }
 
+data Six {
+  a: u64 where it <= 1,
+  b: u64 where it <= 2,
+  c: u64 where it <= 3,
+  d: u64 where it <= 4,
+  e: u64 where it <= 5,
+  f: u64 where it <= 6,
+}
+
+pub proof fn all_six_registers_are_filtered(registers: Registers) {
+  claim generate<Six>() succeeds
+  claim generate<Six>().accepts(registers) == every at in 0..6 { registers[at] <= at + 1 }
+}
+
 type Hex = u8 where it < 16
 type Descriptor = distinct Int where 0 <= it < 1024
 
