@@ -32,7 +32,7 @@ That prints:
 demo/main.stet also shows a refusal. Build it with `stet build demo/main.stet -o tmp/demo`, and run tmp/demo.
 
 ## Describing a call
-Use a `data` record or a tuple. The first field is register 0, and registers past the last field may hold anything. A record with private or read-only fields doesn't compile here, since it could have a claim that the package can't see. Nor does a refinement of a whole record.
+Use a `data` record or a tuple. The first field is register 0, and registers past the last field may hold anything. A record with private or read-only fields doesn't compile here, since it could have a claim that the package can't see. Nor does a refinement of a whole record, or a record with a field of another module's distinct type that isn't `pub`.
 
 A field is an `Int`, a `u64`, a narrower integer or a `Bool`, or a refined or distinct type over one. Its value is the whole register, so a `u8` is 0 to 255, a `Bool` is 0 or 1, and a negative `i32` has to be sign-extended.
 
@@ -94,5 +94,5 @@ The proofs trust Stet to report a `where` faithfully, and assume std's claims.
 - That other records are read correctly. For several, the filter is compared with whether Stet itself will build the record from the same arguments.
 - Which other types count as pointers or aren't integers, and which spellings of a range are refused.
 - That a bound which isn't a decimal integer, or doesn't fit in an `i128`, is refused.
-- That a record with a claim, a refinement of a whole record and a user's own reading for a type don't compile. That's test/misuse.sh, which `stet test --scripts` runs.
+- That a record with a claim, a refinement of a whole record, another module's private distinct type, a user's own reading for a type and a refusal in a `const` don't compile. That's test/misuse.sh, which `stet test --scripts` runs.
 - The listing and the refusal's wording.

@@ -1,5 +1,5 @@
 #!/bin/sh
-# Some records must not compile with `generate`, because the package couldn't see all of their
+# Some uses of `generate` must not compile, mostly because the package couldn't see all of a record's
 # ranges. Each case is a user's program, which has to be refused for the reason that's given.
 set -eu
 
@@ -53,6 +53,21 @@ END
 
 is_refused "a refinement of a whole tuple" "doesn't have that shape" <<'END'
 type Call = (Int, Int) where 0 <= it.0 <= 7
+END
+
+cat > "$folder/other.stet" <<'END'
+type Descriptor = distinct Int where 0 <= it < 1024
+pub data Close { descriptor: Descriptor }
+END
+
+is_refused "another module's private distinct type" "can't name \`other.Descriptor\`" <<'END'
+import ./other
+type Call = other.Close
+END
+
+is_refused "a refusal in a constant" "can't filter Call: buffer is a pointer" <<'END'
+data Call { buffer: [u8] }
+const filter = argrules.generate<Call>()
 END
 
 is_refused "a user's own reading for a pointer" "private to its package" <<'END'
