@@ -44,7 +44,7 @@ A range is a `where` that compares the value with constants, by `<`, `<=`, `==`,
 | Problem | When |
 |-|-|
 | `:field(name, :pointer)` | The field is a slice, a `Str`, a `read T`, a `Box`, `Frozen`, `Text`, `Path`, `List`, `Deque`, `Set` or `Map`, or an optional one of those |
-| `:field(name, :not_an_integer)` | It's any other type that isn't allowed above, such as a float, an `i128`, a variant, an array or a record |
+| `:field(name, :not_an_integer)` | It's any other type that isn't allowed above, such as a float, an `i128`, a variant, an array or a record. That's so even if it holds a pointer, or is one that isn't listed, such as a `Literal`, a `Url` or a function |
 | `:field(name, :not_a_range(rule))` | It has a rule that isn't a range, such as `it % 8 == 0` |
 | `:field(name, :no_register)` | It comes after the sixth field |
 | `:record_rule(rule)` | The record has a rule that isn't a range on one field, such as `start < end` |
@@ -85,8 +85,9 @@ A `Comparison` tests whether the `high` or `low` half of one of the six register
 
 Gathering that report from a type isn't proved for every record. It's proved for the records in proved.stet, from the declaration to the filter's answer for all registers:
 - `Int` and `u64` fields with no range accept every value. A field of each narrower integer type, or a `Bool`, accepts just that type's values.
-- In a few sample records, each field goes with its own register, the ranges on a type, a field and a record all apply, a bound of 2^63 is exact, and a rule that isn't a range refuses the record.
-- In one more, a slice, a `Str` and a `read Int` are named as pointers.
+- In a few sample records, each of up to six fields goes with its own register, the ranges on a type, a field and a record all apply, a bound of 2^63 is exact, and a rule that isn't a range refuses the record.
+- In one more, a slice, a `Str` and a `read Int` are named as pointers. In a sample tuple, a `Str` is named by its position.
+- No name in these records' refusals is blank.
 
 The proofs trust Stet to report a `where` faithfully, and assume std's claims.
 

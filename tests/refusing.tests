@@ -52,6 +52,16 @@ test "a pointer inside another value is refused with that value" {
   expect argrules.generate<Nested>() fails Refusal { record: "Nested", problems }
 }
 
+type Target = descriptor(Int) | path(Str)
+
+data Unlisted { a: Literal, b: Url, c: Heap<Int>, d: Target, e: (Str, Int) }
+
+test "a pointer type that README.md doesn't list is still refused by name" {
+  problems: List<argrules.Problem> =
+    ["a", "b", "c", "d", "e"].map(name => :field(name, :not_an_integer))
+  expect argrules.generate<Unlisted>() fails Refusal { record: "Unlisted", problems }
+}
+
 type Mode = fast | slow
 type Price = Decimal(2)
 
