@@ -71,12 +71,12 @@ fn filter_for(record: Record) -> Program fails Refusal {
   claim succeeds
     == (record.fields.size <= register_count
       and record.other_rules.is_empty()
-      and every field in record.fields { field.reading is :range(_) })
+      and every field in record.fields { field.reading is :range(_, _) })
 
   claim if succeeds {
     every registers: Registers {
       result.accepts(registers) == every at, field in record.fields {
-        field.reading is :range(range) and range.admits(registers[at])
+        field.reading is :range(range, _) and range.admits(registers[at])
       }
     }
   }
@@ -96,14 +96,15 @@ fn filter_for(record: Record) -> Program fails Refusal {
   var declared = List<Range>(), problems = List<Problem>()
   for at, field in record.fields {
     invariant if problems.is_empty() {
-      declared.size == at
-        and every done in 0..at { record.fields[done].reading == :range(declared[done]) }
+      declared.size == at and every done in 0..at {
+        record.fields[done].reading is :range(range, _) and range == declared[done]
+      }
     }
 
     match field.reading {
       :refused(reason) => problems.push(:field(field.name, reason))
-      :range(_) if at >= register_count => problems.push(:field(field.name, :no_register))
-      :range(range) => declared.push(range)
+      :range(_, _) if at >= register_count => problems.push(:field(field.name, :no_register))
+      :range(range, _) => declared.push(range)
     }
   }
 

@@ -8,7 +8,8 @@ import ./ranges { Range, value_of }
 // `not_a_range` holds the rule as its author wrote it.
 pub type Reason = pointer | not_an_integer | not_a_range(Text) | no_register
 
-internal type Reading = range(Range) | refused(Reason)
+// `base` is the range of the integer or Bool type beneath the field, which no rule narrows.
+internal type Reading = range(Range, base: Range) | refused(Reason)
 
 internal data Field { name: Text, reading: Reading }
 
@@ -184,20 +185,22 @@ every other type is Argument {
   fn reading() -> Reading { :refused(:not_an_integer) }
 }
 
-fn signed(low: Int, high: Int) -> Reading { :range(Range { is_signed: true, low, high }) }
+fn signed(low: Int, high: Int) -> Reading { unnarrowed(Range { is_signed: true, low, high }) }
 
-fn unsigned(high: u64) -> Reading { :range(Range { is_signed: false, low: 0, high }) }
+fn unsigned(high: u64) -> Reading { unnarrowed(Range { is_signed: false, low: 0, high }) }
+
+fn unnarrowed(base: Range) -> Reading { :range(base, base) }
 
 fn narrowed(reading: Reading, rules: [Rule]) -> Reading {
   claim is_narrowing(reading, rules, result)
 
-  :range(whole) = reading else return reading
+  :range(whole, base) = reading else return reading
   var range = whole
   for rule in rules {
     range = narrowed_by(range, rule) else return :refused(:not_a_range(rule.source))
   }
 
-  :range(range)
+  :range(range, base)
 }
 
 // Returns none unless the rule only puts integer bounds on a value.
@@ -230,7 +233,7 @@ fn bound_of(end: End) -> i128? {
 
 internal spec fn Declaration.can_be_filtered(self) -> Bool {
   @fields.size <= register_count
-    and (every field in @fields { field.reading is :range(_) })
+    and (every field in @fields { field.reading is :range(_, _) })
     and every rule in @rules { is_range(rule) and @owner_of(rule) is not none }
 }
 
@@ -238,26 +241,29 @@ internal spec fn Declaration.can_be_filtered(self) -> Bool {
 internal spec fn Declaration.permits(self, registers: Registers) -> Bool {
   @fields.size <= register_count
     and (every at, field in @fields {
-      field.reading is :range(range) and range.admits(registers[at])
+      field.reading is :range(range, _) and range.admits(registers[at])
     })
     and every rule in @rules {
       @owner_of(rule) is some(at)
-        and @fields[at].reading is :range(range)
+        and @fields[at].reading is :range(range, _)
         and allows(rule, value_of(registers[at], range.is_signed))
     }
 }
 
-// What a reading becomes under some rules. A refusal stands. A range keeps just the values that
-// every rule allows, or is refused for the first rule that isn't a range.
+// What a reading becomes under some rules. A refusal stands. A range keeps its base and just the
+// values that every rule allows, or is refused for the first rule that isn't a range.
 spec fn is_narrowing(before: Reading, rules: [Rule], after: Reading) -> Bool {
-  :range(whole) = before else return after == before
+  :range(whole, base) = before else return after == before
   if rules.first_where(rule => not is_range(rule)) is some(rule) {
     return after is :refused(:not_a_range(source)) and source == rule.source
   }
 
-  after is :range(left) and left.is_signed == whole.is_signed and every value: i128 {
-    left.has(value) == (whole.has(value) and every rule in rules { allows(rule, value) })
-  }
+  after is :range(left, kept)
+    and kept == base
+    and left.is_signed == whole.is_signed
+    and every value: i128 {
+      left.has(value) == (whole.has(value) and every rule in rules { allows(rule, value) })
+    }
 }
 
 spec fn is_range(rule: Rule) -> Bool {

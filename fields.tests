@@ -9,6 +9,11 @@ fn at_most(part: Str, end: End, unit: type_parts.Unit = :number) -> Rule {
   Rule { message: none, source: "the limit", range }
 }
 
+fn byte_up_to(high: u64) -> Reading {
+  byte = Range { is_signed: false, low: 0, high: 255 }
+  :range(Range { ..byte, high }, base: byte)
+}
+
 fn not_a_range(source: Str) -> Rule { Rule { message: none, source, range: none } }
 
 test "a bound that no Int can hold is read from its digits" {
@@ -31,12 +36,12 @@ test "a limit on a size isn't taken for a limit on the value" {
 
 test "a field is refused for its first rule that isn't a range" {
   rules = [at_most("", closed(7)), not_a_range("first"), not_a_range("second")]
-  expect narrowed(unsigned(255), rules[..1]) == unsigned(7)
+  expect narrowed(unsigned(255), rules[..1]) == byte_up_to(7)
   expect narrowed(unsigned(255), rules) == :refused(:not_a_range("first"))
   expect narrowed(:refused(:pointer), rules) == :refused(:pointer)
 }
 
-fn byte_named(name: Str, high: u64 = 255) -> Field { Field { name, reading: unsigned(high) } }
+fn byte_named(name: Str, high: u64 = 255) -> Field { Field { name, reading: byte_up_to(high) } }
 
 test "a record's rule goes to the field that it names, and to no other" {
   declaration = Declaration {
@@ -56,4 +61,13 @@ test "a range that names no field is kept as a rule of the record, and not dropp
   rule = at_most(each("", "b", "a.size"), closed(7))
   record = Declaration { name: "Call", fields: [byte_named("a")], rules: [rule] }.apply_rules()
   expect record == Record { name: "Call", fields: [byte_named("a")], other_rules: ["the limit"] }
+}
+
+type Hex = u8 where it < 16
+type Octal = Hex where it < 8
+
+data Digit { value: Octal where it < 7 } where value < 6
+
+test "a field keeps the integer type beneath it, however many times it's narrowed" {
+  expect walk<Digit>().apply_rules().fields == [byte_named("value", 5)]
 }
