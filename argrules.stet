@@ -7,7 +7,7 @@ must be proved
 
 import ./fields { Argument, Declaration, Field, Record, Unclaimed }
 import ./machine { Program, Registers, register_count }
-import ./ranges { Range }
+import ./shapes { Shape, Slot }
 
 pub type Reason = fields.Reason
 
@@ -93,24 +93,44 @@ fn filter_for(record: Record) -> Program fails Refusal {
 
   claim if fails Refusal(refusal) { refusal.explains(record) }
 
-  var declared = List<Range>(), problems = List<Problem>()
+  shape_of(record).filter()
+}
+
+internal fn shape_of(record: Record) -> Shape fails Refusal {
+  claim succeeds
+    == (record.fields.size <= register_count
+      and record.other_rules.is_empty()
+      and every field in record.fields { field.reading is :range(_, _) })
+
+  claim if succeeds { is_shape_of(record, result) }
+  claim if fails Refusal(refusal) { refusal.explains(record) }
+
+  var slots = List<Slot>(), problems = List<Problem>()
   for at, field in record.fields {
     invariant if problems.is_empty() {
-      declared.size == at and every done in 0..at {
-        record.fields[done].reading is :range(range, _) and range == declared[done]
-      }
+      slots.size == at and every done in 0..at { is_slot_of(record.fields[done], slots[done]) }
     }
 
     match field.reading {
       :refused(reason) => problems.push(:field(field.name, reason))
       :range(_, _) if at >= register_count => problems.push(:field(field.name, :no_register))
-      :range(range, _) => declared.push(range)
+      :range(range, base) => slots.push(Slot { name: field.name, range, base })
     }
   }
 
   for rule in record.other_rules { problems.push(:record_rule(rule)) }
   if not problems.is_empty() { fail Refusal { record: record.name, problems } }
-  ranges.translate(declared)
+  Shape { name: record.name, slots }
+}
+
+internal spec fn is_shape_of(record: Record, shape: Shape) -> Bool {
+  shape.name == record.name
+    and shape.slots.size == record.fields.size
+    and every at, field in record.fields { is_slot_of(field, shape.slots[at]) }
+}
+
+spec fn is_slot_of(field: Field, slot: Slot) -> Bool {
+  field.name == slot.name and field.reading == :range(slot.range, slot.base)
 }
 
 // The problems are those of the fields, in their order, and then the record's own rules.
