@@ -49,3 +49,21 @@ test "a listing shows where each jump lands" {
     5: reject
     """
 }
+
+fn at_most(limit: u32) -> Program {
+  var program = Program.accept_all()
+  program.reject_if(in_register_2(:low, :above, limit))
+  program
+}
+
+test "a second program takes the place of the first one's reject" {
+  var program = at_most(3)
+  program.or_else(at_most(9))
+  expect "{program}" == """
+    0: if r2.low > 0x00000003 jump to 2
+    1: accept
+    2: if r2.low > 0x00000009 jump to 4
+    3: accept
+    4: reject
+    """
+}
