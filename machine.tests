@@ -28,8 +28,12 @@ test "the smallest programs give one answer" (registers: Registers) {
 
 test "an exception spares a call from one comparison, and not from the later ones" {
   var program = Program.accept_all()
-  program.reject_if(in_register_2(:low, :above, 9))
-  program.reject_if_unless(in_register_2(:low, :below, 5), in_register_2(:high, :above, 0))
+  program.jump_if(in_register_2(:low, :above, 9), final_reject)
+  program.jump_if_unless(
+    in_register_2(:low, :below, 5),
+    in_register_2(:high, :above, 0),
+    final_reject,
+  )
   expect program.accepts(call_with(5)) and not program.accepts(call_with(4))
   expect program.accepts(call_with(0x1_0000_0004))
   expect not program.accepts(call_with(0x1_0000_000a))
@@ -37,9 +41,13 @@ test "an exception spares a call from one comparison, and not from the later one
 
 test "a listing shows where each jump lands" {
   var program = Program.accept_all()
-  program.reject_if_unless(in_register_2(:low, :below, 16), in_register_2(:high, :signed_above, 0))
-  program.reject_if(in_register_2(:high, :signed_below, 0xffff_fffe))
-  program.reject_if(in_register_2(:low, :above, 0xffff_fffe))
+  program.jump_if_unless(
+    in_register_2(:low, :below, 16),
+    in_register_2(:high, :signed_above, 0),
+    final_reject,
+  )
+  program.jump_if(in_register_2(:high, :signed_below, 0xffff_fffe), final_reject)
+  program.jump_if(in_register_2(:low, :above, 0xffff_fffe), final_reject)
   expect "{program}" == """
     0: if r2.low > 0xfffffffe jump to 5
     1: if signed r2.high < -2 jump to 5
@@ -50,9 +58,19 @@ test "a listing shows where each jump lands" {
     """
 }
 
+test "a label stays with its instruction as the program grows" {
+  var program = Program.accept_all()
+  program.jump_if(in_register_2(:low, :above, 9), final_reject)
+  checked = program.start()
+  program.jump_if(in_register_2(:low, :below, 5), final_reject)
+  program.jump_if(in_register_2(:high, :above, 0), checked)
+  expect not program.accepts(call_with(4)) and program.accepts(call_with(0x1_0000_0004))
+  expect not program.accepts(call_with(0x1_0000_000a))
+}
+
 fn at_most(limit: u32) -> Program {
   var program = Program.accept_all()
-  program.reject_if(in_register_2(:low, :above, limit))
+  program.jump_if(in_register_2(:low, :above, limit), final_reject)
   program
 }
 

@@ -1,7 +1,8 @@
 // Turns ranges of 64-bit values into comparisons on their halves.
 
 import ./machine {
-  Comparison, Half, Program, Register, Registers, Relation, register_count, verdict,
+  Comparison, Half, Label, Program, Register, Registers, Relation, ends_with, final_reject,
+  register_count, verdict, verdict_from,
 }
 
 // The values that one register may hold, from low to high inclusive. It's empty if low > high.
@@ -74,11 +75,28 @@ fn enforce_range(edit program: Program, register: Register, range: Range) {
     return
   }
 
+  jump_if_outside(edit program, register, range, final_reject)
+}
+
+// Makes the program start by jumping to the target if the register isn't within the range.
+fn jump_if_outside(edit program: Program, register: Register, range: Range, target: Label) {
+  require range.low <= range.high, target <= program.instructions.size
+
+  claim ends_with(program.instructions, old program.instructions)
+  claim every registers: Registers {
+    verdict(program.instructions, registers)
+      == if range.admits(registers[register]) {
+        verdict(old program.instructions, registers)
+      } else {
+        verdict_from(target, old program.instructions, registers)
+      }
+  }
+
   // Read as unsigned, a negative value is above every signed bound. So a range that has no negative
   // values can be compared that way, which saves a comparison if it starts at 0.
   is_signed = range.low < 0
-  enforce_bound(edit program, register, is_signed, :upper, u64.wrap(range.high))
-  enforce_bound(edit program, register, is_signed, :lower, u64.wrap(range.low))
+  jump_if_beyond(edit program, register, is_signed, :upper, u64.wrap(range.high), target)
+  jump_if_beyond(edit program, register, is_signed, :lower, u64.wrap(range.low), target)
 }
 
 table Side | outside: Relation | signed_outside: Relation | inside: Relation
@@ -88,19 +106,24 @@ table Side | outside: Relation | signed_outside: Relation | inside: Relation
 }
 
 // The high halves decide unless they're equal, and then the low halves do. A low half has no sign.
-fn enforce_bound(
+fn jump_if_beyond(
   edit program: Program,
   register: Register,
   is_signed: Bool,
   side: Side,
   bound: u64,
+  target: Label,
 ) {
+  require target <= program.instructions.size
+
+  claim ends_with(program.instructions, old program.instructions)
   claim every registers: Registers {
     verdict(program.instructions, registers)
-      == (verdict(old program.instructions, registers) and match side {
-        :lower => value_of(registers[register], is_signed) >= value_of(bound, is_signed)
-        :upper => value_of(registers[register], is_signed) <= value_of(bound, is_signed)
-      })
+      == if side.excludes(value_of(registers[register], is_signed), value_of(bound, is_signed)) {
+        verdict_from(target, old program.instructions, registers)
+      } else {
+        verdict(old program.instructions, registers)
+      }
   }
 
   (outside, inside) = if is_signed {
@@ -115,13 +138,13 @@ fn enforce_bound(
 
   if can_hold(low_outside) {
     if can_hold(high_inside) {
-      program.reject_if_unless(low_outside, high_inside)
+      program.jump_if_unless(low_outside, high_inside, target)
     } else {
-      program.reject_if(low_outside)
+      program.jump_if(low_outside, target)
     }
   }
 
-  if can_hold(high_outside) { program.reject_if(high_outside) }
+  if can_hold(high_outside) { program.jump_if(high_outside, target) }
 }
 
 fn compare(register: Register, half: Half, relation: Relation, bound: u64) -> Comparison {
@@ -135,6 +158,13 @@ fn can_hold(comparison: Comparison) -> Bool {
     :above => 0xffff_ffff
     :signed_below => 0x8000_0000
     :signed_above => 0x7fff_ffff
+  }
+}
+
+spec fn Side.excludes(self, value: Int, bound: Int) -> Bool {
+  match self {
+    :lower => value < bound
+    :upper => value > bound
   }
 }
 
