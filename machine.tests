@@ -85,3 +85,13 @@ test "a second program takes the place of the first one's reject" {
     4: reject
     """
 }
+
+test "a ban rejects what it matches, and goes on to the program where it doesn't" {
+  expect "{at_most(9).unless(at_most(3))}" == """
+    0: if r2.low > 0x00000003 jump to 2
+    1: reject
+    2: if r2.low > 0x00000009 jump to 4
+    3: accept
+    4: reject
+    """
+}

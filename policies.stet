@@ -10,22 +10,30 @@ import ./machine { Program }
 import ./shapes { Shape }
 
 // One shape of one call. A record's refusal is kept here, so that the policy can report them all.
-pub type Entry { call: u32, outcome: Outcome }
+pub type Entry { call: u32, effect: Effect, outcome: Outcome }
 
+type Effect = allows | forbids
 type Outcome = shape(Shape) | refused(argrules.Refusal)
 
 // Allows the call when its arguments pass R's filter.
 pub fn allow<R: Unclaimed + record of Argument>(call: u32) -> Entry {
-  Entry { call, outcome: outcome_of(fields.walk<R>()) }
+  Entry { call, effect: :allows, outcome: outcome_of(fields.walk<R>()) }
+}
+
+// Forbids the call, whatever else allows it, when each register is either within its field's range
+// or outside the integer or Bool type beneath that field.
+pub fn forbid<R: Unclaimed + record of Argument>(call: u32) -> Entry {
+  Entry { call, effect: :forbids, outcome: outcome_of(fields.walk<R>()) }
 }
 
 fn outcome_of(declared: Declaration) -> Outcome {
   :shape(argrules.shape_of(declared.apply_rules()) catch refusal { return :refused(refusal) })
 }
 
-pub type Problem = refused_shape(call: u32, refusal: argrules.Refusal)
+pub type Problem = refused_shape(call: u32, refusal: argrules.Refusal) | no_allowed_shape(call: u32)
 
-// Says why there's no policy.
+// Says why there's no policy. It lists the refused entries in the order given, and then the calls
+// that have only forbidden entries, lowest first.
 pub data Refusal { problems: List<Problem> }
 
 Refusal is Shown {
@@ -35,21 +43,29 @@ Refusal is Shown {
 fn describe(problem: Problem) -> Text {
   match problem {
     :refused_shape(call, refusal) => "call {call}: {refusal}"
+    :no_allowed_shape(call) => "call {call}: has no allowed shape"
   }
 }
 
 pub type Policy { calls: Map<u32, Call> }
 
 // A listed call's shapes, in the order given, and the program that they make.
-type Call { allowed: List<Shape>, program: Program }
+type Call { allowed: List<Shape>, forbidden: List<Shape>, program: Program }
 
 // If it's called in a constant, a refusal stops the build.
 pub fn Policy.new(entries: [Entry]) -> Policy fails Refusal {
-  problems = entries.filter_map(shape_problem)
+  groups = entries.group_by(entry => entry.call)
+  var problems = entries.filter_map(shape_problem)
+  for number in groups.keys().sorted() {
+    if groups[number].all(entry => entry.effect is :forbids) {
+      problems.push(:no_allowed_shape(number))
+    }
+  }
+
   if not problems.is_empty() { fail Refusal { problems } }
 
   var calls = Map<u32, Call>()
-  for number, group in entries.group_by(entry => entry.call) { calls[number] = Call(group) }
+  for number, group in groups { calls[number] = Call(group) }
   Policy { calls }
 }
 
@@ -58,8 +74,15 @@ fn shape_problem(entry: Entry) -> Problem? {
 }
 
 fn Call.new(entries: [Entry]) -> Call {
-  allowed = entries.filter_map(entry => if entry.outcome is :shape(shape) { shape } else { none })
-  Call { program: shapes.program_for(allowed), allowed }
+  allowed = shapes_that(:allows, entries)
+  forbidden = shapes_that(:forbids, entries)
+  Call { program: shapes.program_for(allowed, forbidden), allowed, forbidden }
+}
+
+fn shapes_that(effect: Effect, entries: [Entry]) -> List<Shape> {
+  entries.filter_map(entry => {
+    if entry.effect == effect and entry.outcome is :shape(shape) { shape } else { none }
+  })
 }
 
 const unlisted = Program.reject_all()

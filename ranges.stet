@@ -78,9 +78,29 @@ fn enforce_range(edit program: Program, register: Register, range: Range) {
   jump_if_outside(edit program, register, range, final_reject)
 }
 
+// Makes the program start by rejecting a value of the base type that isn't within the range. A
+// register that's outside the base type goes on, as one within the range does.
+internal fn enforce_within_base(
+  edit program: Program,
+  register: Register,
+  range: Range,
+  base: Range,
+) {
+  claim every registers: Registers {
+    verdict(program.instructions, registers)
+      == (verdict(old program.instructions, registers)
+        and (range.admits(registers[register]) or not base.admits(registers[register])))
+  }
+
+  if range == base { return }
+  next_field = program.start()
+  jump_if_outside(edit program, register, range, final_reject)
+  jump_if_outside(edit program, register, base, next_field)
+}
+
 // Makes the program start by jumping to the target if the register isn't within the range.
 fn jump_if_outside(edit program: Program, register: Register, range: Range, target: Label) {
-  require range.low <= range.high, target <= program.instructions.size
+  require target <= program.instructions.size
 
   claim ends_with(program.instructions, old program.instructions)
   claim every registers: Registers {
@@ -92,11 +112,15 @@ fn jump_if_outside(edit program: Program, register: Register, range: Range, targ
       }
   }
 
+  // The machine has no jump without a comparison, and an empty range's bounds may not fit in a
+  // register. So 1 to 0 stands for it.
+  (low, high) = if range.low > range.high { (i128(1), i128(0)) } else { (range.low, range.high) }
+
   // Read as unsigned, a negative value is above every signed bound. So a range that has no negative
   // values can be compared that way, which saves a comparison if it starts at 0.
-  is_signed = range.low < 0
-  jump_if_beyond(edit program, register, is_signed, :upper, u64.wrap(range.high), target)
-  jump_if_beyond(edit program, register, is_signed, :lower, u64.wrap(range.low), target)
+  is_signed = low < 0
+  jump_if_beyond(edit program, register, is_signed, :upper, u64.wrap(high), target)
+  jump_if_beyond(edit program, register, is_signed, :lower, u64.wrap(low), target)
 }
 
 table Side | outside: Relation | signed_outside: Relation | inside: Relation

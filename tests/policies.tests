@@ -2,7 +2,7 @@
 
 import argrules
 import argrules/machine { Registers }
-import argrules/policies { Entry, Policy, Refusal, allow }
+import argrules/policies { Entry, Policy, Refusal, allow, forbid }
 
 type Descriptor = Int where 0 <= it <= 1023
 
@@ -61,6 +61,53 @@ test "a shape that nothing fits doesn't hide the next one" {
   expect not accepts(policy, 0, [3])
 }
 
+data Inject { fd: i32, request: u32 where it == 0x5412 }
+
+test "a ban holds whatever is in the upper bits, and whichever entry comes first" {
+  entries = [allow<Anything>(16), forbid<Inject>(16)]
+  policy = Policy(if each(false, true) { entries.reversed() } else { entries.list() })
+  expect accepts(policy, 16, [0, 0x5411])
+  expect accepts(policy, 16, [0, 0x5413])
+  expect accepts(policy, 16, [0x1_0000_0000, 0x5413])
+  expect not accepts(policy, 16, [0, 0x5412])
+  expect not accepts(policy, 16, [0x1_0000_0000, 0x5412])
+  expect not accepts(policy, 16, [0, 0x1_0000_5412])
+  expect not accepts(policy, 16, [0, 0x1_0000_5413])
+}
+
+data Kill { pid: Int where it >= 0 }
+data Many { pid: Int where it <= 0 }
+data Low { pid: Int where -1 <= it <= 1 }
+
+test "a ban on a 64-bit field covers just its range" {
+  policy = Policy([allow<Kill>(62), forbid<Many>(62), forbid<Low>(62)])
+  expect accepts(policy, 62, [each(2, 0x1_0000_0001)])
+  expect not accepts(policy, 62, [each(1, 0, -1, -5)])
+}
+
+test "a ban on an empty range catches only what's outside the type" {
+  policy = Policy([allow<Anything>(0), forbid<Nothing>(0)])
+  expect accepts(policy, 0, [3, each(0, 1, 255)])
+  expect not accepts(policy, 0, [3, each(-1, 256)])
+  expect accepts(policy, 0, [1024, 256])
+}
+
+test "a ban with no fields stops its own call, and no other" (registers: Registers) {
+  policy = Policy([allow<Anything>(0), forbid<Anything>(0), allow<Anything>(1)])
+  expect not policy.program(0).accepts(registers)
+  expect policy.program(1).accepts(registers)
+}
+
+fn length_with(count: Size) -> Int {
+  entries = List.filled(count, allow<SetFd>(0)) + List.filled(count, forbid<Inject>(0))
+  Policy(entries).program(0).instructions.size
+}
+
+test "each shape adds the same number of instructions, however many others there are" {
+  count = each(2, 50)
+  expect length_with(count) == 1 + count * (length_with(1) - 1)
+}
+
 test "a policy prints its calls lowest first" {
   expect "{Policy([allow<Anything>(4_294_967_295), allow<Flags>(8)])}" == """
     call 8:
@@ -113,4 +160,30 @@ test "each refused entry is reported in the order given, even if it's a repeat" 
     call 1: can't filter Write: buf is a pointer, a slice or a borrow, which a filter can't follow
     call 2: can't filter Open: path is a pointer, a slice or a borrow, which a filter can't follow
     """
+}
+
+test "the refused entries come first, and then each call with no allowed shape, lowest first" {
+  refusal = refusal_of([forbid<Low>(62), allow<Open>(2), allow<GetFd>(72), forbid<Write>(1)])
+  expect refusal.problems == [
+    pointer_in(2, "Open", "path"),
+    pointer_in(1, "Write", "buf"),
+    :no_allowed_shape(1),
+    :no_allowed_shape(62),
+  ]
+
+  expect "{refusal}" == """
+    call 2: can't filter Open: path is a pointer, a slice or a borrow, which a filter can't follow
+    call 1: can't filter Write: buf is a pointer, a slice or a borrow, which a filter can't follow
+    call 1: has no allowed shape
+    call 62: has no allowed shape
+    """
+}
+
+test "a call with several bans and nothing allowed is reported once" {
+  refusal = refusal_of([forbid<Low>(62), allow<Kill>(61), forbid<Many>(62)])
+  expect refusal.problems == [:no_allowed_shape(62)]
+}
+
+test "an allowed entry counts as one even if its shape is refused" {
+  expect refusal_of([forbid<Low>(2), allow<Open>(2)]).problems == [pointer_in(2, "Open", "path")]
 }
