@@ -17,6 +17,13 @@ fn largest(is_signed: Bool) -> i128 {
   if is_signed { i128(Int.max_value()) } else { i128(u64.max_value()) }
 }
 
+internal fn Range.contains(self, word: u64) -> Bool {
+  claim result == @admits(word)
+
+  value = if @is_signed { i128(Int.wrap(word)) } else { i128(word) }
+  @low <= value <= @high
+}
+
 // Leaves only the values that are at least the bound, or above it if it's open.
 internal fn Range.raise_low(edit self, bound: i128, is_open: Bool) {
   claim @is_signed == old @is_signed

@@ -2,7 +2,7 @@
 
 import argrules
 import argrules/machine { Registers }
-import argrules/policies { Entry, Policy, Refusal, allow, forbid }
+import argrules/policies { Entry, Misfit, Policy, Refusal, allow, forbid }
 
 type Descriptor = Int where 0 <= it <= 1023
 
@@ -18,21 +18,42 @@ fn registers_for(arguments: [Int]) -> Registers {
   registers
 }
 
-fn accepts(policy: Policy, call: u32, arguments: [Int]) -> Bool {
-  policy.program(call).accepts(registers_for(arguments))
+// Returns the explanation, once it has checked that the program agrees with it.
+fn answer(policy: Policy, call: u32, arguments: [Int]) -> Text {
+  registers = registers_for(arguments)
+  explanation = "{policy.explain(call, registers)}"
+  expect policy.program(call).accepts(registers) == explanation.starts_with("allowed")
+  explanation
 }
 
 const fcntl = Policy([allow<GetFd>(72), allow<SetFd>(72)])
 
 test "a call gets through in either of its shapes" {
-  expect accepts(fcntl, 72, [3, 1, 99])
-  expect accepts(fcntl, 72, [3, 2, 1])
-  expect not accepts(fcntl, 72, [3, 2, 2])
-  expect not accepts(fcntl, 72, [1024, 1, 0])
+  expect answer(fcntl, 72, [3, 1, 99]) == "allowed by GetFd"
+  expect answer(fcntl, 72, [3, 2, 1]) == "allowed by SetFd"
+  expect answer(fcntl, 72, [3, 2, 2]) == "no shape fits: cmd of GetFd, arg of SetFd"
+  expect answer(fcntl, 72, [1024, 1, 0]) == "no shape fits: fd of GetFd, fd of SetFd"
 }
 
 test "a call that isn't listed never gets through" (registers: Registers) {
   expect not fcntl.program(73).accepts(registers)
+  expect "{fcntl.explain(73, registers)}" == "call 73 isn't listed"
+}
+
+test "code can take an explanation apart" {
+  expect fcntl.explain(73, [0; 6]) == :unlisted(73)
+  expect fcntl.explain(72, registers_for([3, 1])) == :allowed("GetFd")
+  expect fcntl.explain(72, registers_for([3, 2, 2])) == :no_shape_fits([
+    Misfit { field: "cmd", shape: "GetFd" },
+    Misfit { field: "arg", shape: "SetFd" },
+  ])
+  expect Policy([allow<Flags>(0), forbid<Anything>(0)]).explain(0, [0; 6]) == :forbidden("Anything")
+}
+
+test "an explanation names a tuple as a refusal does, and repeats an entry that's repeated" {
+  policy = Policy(List.filled(2, allow<(Int, u8)>(0)))
+  expect answer(policy, 0, [0, 255]) == "allowed by a tuple"
+  expect answer(policy, 0, [0, 256]) == "no shape fits: 1 of a tuple, 1 of a tuple"
 }
 
 data NoFile { fd: Int where it == -1 }
@@ -41,9 +62,10 @@ data Std { fd: Int where 0 <= it <= 2 }
 
 test "shapes may overlap" {
   policy = Policy([allow<NoFile>(9), allow<File>(9), allow<Std>(9)])
-  expect accepts(policy, 9, [-1])
-  expect accepts(policy, 9, [each(0, 1023)])
-  expect not accepts(policy, 9, [each(-2, 1024, 0xffff_ffff)])
+  expect answer(policy, 9, [-1]) == "allowed by NoFile"
+  expect answer(policy, 9, [each(0, 1023)]) == "allowed by File"
+  expect answer(policy, 9, [each(-2, 1024, 0xffff_ffff)])
+    == "no shape fits: fd of NoFile, fd of File, fd of Std"
 }
 
 data Nothing { fd: Descriptor, mode: u8 where 1 <= it <= 0 }
@@ -57,8 +79,8 @@ test "a call with one allowed shape gets that record's own filter" {
 
 test "a shape that nothing fits doesn't hide the next one" {
   policy = Policy([allow<Nothing>(0), allow<Std>(0), allow<Nothing>(0)])
-  expect accepts(policy, 0, [2])
-  expect not accepts(policy, 0, [3])
+  expect answer(policy, 0, [2]) == "allowed by Std"
+  expect answer(policy, 0, [3]) == "no shape fits: mode of Nothing, fd of Std, mode of Nothing"
 }
 
 data Inject { fd: i32, request: u32 where it == 0x5412 }
@@ -66,13 +88,13 @@ data Inject { fd: i32, request: u32 where it == 0x5412 }
 test "a ban holds whatever is in the upper bits, and whichever entry comes first" {
   entries = [allow<Anything>(16), forbid<Inject>(16)]
   policy = Policy(if each(false, true) { entries.reversed() } else { entries.list() })
-  expect accepts(policy, 16, [0, 0x5411])
-  expect accepts(policy, 16, [0, 0x5413])
-  expect accepts(policy, 16, [0x1_0000_0000, 0x5413])
-  expect not accepts(policy, 16, [0, 0x5412])
-  expect not accepts(policy, 16, [0x1_0000_0000, 0x5412])
-  expect not accepts(policy, 16, [0, 0x1_0000_5412])
-  expect not accepts(policy, 16, [0, 0x1_0000_5413])
+  expect answer(policy, 16, [0, 0x5411]) == "allowed by Anything"
+  expect answer(policy, 16, [0, 0x5413]) == "allowed by Anything"
+  expect answer(policy, 16, [0x1_0000_0000, 0x5413]) == "allowed by Anything"
+  expect answer(policy, 16, [0, 0x5412]) == "forbidden by Inject"
+  expect answer(policy, 16, [0x1_0000_0000, 0x5412]) == "forbidden by Inject"
+  expect answer(policy, 16, [0, 0x1_0000_5412]) == "forbidden by Inject"
+  expect answer(policy, 16, [0, 0x1_0000_5413]) == "forbidden by Inject"
 }
 
 data Kill { pid: Int where it >= 0 }
@@ -81,15 +103,16 @@ data Low { pid: Int where -1 <= it <= 1 }
 
 test "a ban on a 64-bit field covers just its range" {
   policy = Policy([allow<Kill>(62), forbid<Many>(62), forbid<Low>(62)])
-  expect accepts(policy, 62, [each(2, 0x1_0000_0001)])
-  expect not accepts(policy, 62, [each(1, 0, -1, -5)])
+  expect answer(policy, 62, [each(2, 0x1_0000_0001)]) == "allowed by Kill"
+  expect answer(policy, 62, [1]) == "forbidden by Low"
+  expect answer(policy, 62, [each(0, -1, -5)]) == "forbidden by Many"
 }
 
 test "a ban on an empty range catches only what's outside the type" {
   policy = Policy([allow<Anything>(0), forbid<Nothing>(0)])
-  expect accepts(policy, 0, [3, each(0, 1, 255)])
-  expect not accepts(policy, 0, [3, each(-1, 256)])
-  expect accepts(policy, 0, [1024, 256])
+  expect answer(policy, 0, [3, each(0, 1, 255)]) == "allowed by Anything"
+  expect answer(policy, 0, [3, each(-1, 256)]) == "forbidden by Nothing"
+  expect answer(policy, 0, [1024, 256]) == "allowed by Anything"
 }
 
 test "a ban with no fields stops its own call, and no other" (registers: Registers) {
@@ -124,7 +147,7 @@ test "a policy prints its calls lowest first" {
 test "a policy may have no entries" {
   policy = Policy([])
   expect "{policy}" == ""
-  expect not accepts(policy, 0, [])
+  expect answer(policy, 0, []) == "call 0 isn't listed"
 }
 
 const large = Policy(
@@ -134,9 +157,9 @@ const large = Policy(
 )
 
 test "a constant can hold hundreds of calls, and hundreds of shapes for one" {
-  expect accepts(large, 299, [7])
-  expect not accepts(large, 299, [8])
-  expect accepts(large, 300, [3, 2, 1])
+  expect answer(large, 299, [7]) == "allowed by Flags"
+  expect answer(large, 299, [8]) == "no shape fits: flags of Flags"
+  expect answer(large, 300, [3, 2, 1]) == "allowed by SetFd"
 }
 
 data Open { path: Str }
