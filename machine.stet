@@ -126,7 +126,7 @@ internal fn Program.start(self) -> Label { @instructions.size }
 internal fn Program.jump_if(edit self, comparison: Comparison, target: Label) {
   require target <= @instructions.size
 
-  claim ends_with(@instructions, old @instructions)
+  claim adds_jumps(old @instructions, @instructions, at_most: 1)
   claim every registers: Registers {
     verdict(@instructions, registers)
       == if comparison.holds(registers) {
@@ -148,7 +148,7 @@ internal fn Program.jump_if_unless(
 ) {
   require target <= @instructions.size
 
-  claim ends_with(@instructions, old @instructions)
+  claim adds_jumps(old @instructions, @instructions, at_most: 2)
   claim every registers: Registers {
     verdict(@instructions, registers)
       == if comparison.holds(registers) and not exception.holds(registers) {
@@ -162,16 +162,37 @@ internal fn Program.jump_if_unless(
   @instructions.insert(0, :jump_if(exception, skip: 1))
 }
 
-// Makes the program try `other` on the calls that it rejects. Its only `reject` has to be its last
-// instruction. `other` starts in that one's place, so no jump has to change.
+// Makes the program try `other` on the calls that it rejects. `other` starts in the place of the
+// only `reject`, so no jump has to change.
 internal fn Program.or_else(edit self, other: Program) {
+  proved require rejects_only_last(@instructions)
+
+  claim @instructions == (old @instructions)[..old @instructions.size - 1] + other.instructions
+  claim if rejects_only_last(other.instructions) { rejects_only_last(@instructions) }
+  claim every registers: Registers {
+    verdict(@instructions, registers)
+      == (verdict(old @instructions, registers) or verdict(other.instructions, registers))
+  } by {
+    falls_through(old @instructions, other.instructions, registers)
+  }
+
   @instructions.truncate(@instructions.size - 1)
   @instructions.extend(other.instructions)
 }
 
-// Returns a program that rejects the calls that `ban` accepts, and runs this one on the rest. The
-// only `reject` in `ban` has to be its last instruction.
+// Returns a program that rejects the calls that `ban` accepts, and runs this one on the rest.
 internal fn Program.unless(self, ban: Program) -> Program {
+  proved require rejects_only_last(ban.instructions)
+
+  claim result.instructions.size == ban.instructions.size - 1 + @instructions.size
+  claim if ban.instructions.size == 1 { result.instructions == @instructions }
+  claim every registers: Registers {
+    verdict(result.instructions, registers)
+      == (verdict(@instructions, registers) and not verdict(ban.instructions, registers))
+  } by {
+    bans_then_falls_through(ban.instructions, @instructions, registers)
+  }
+
   checks = ban.instructions[..ban.instructions.size - 1]
   Program { instructions: checks.map(reject_for_accept) + @instructions }
 }
@@ -200,8 +221,16 @@ internal spec fn verdict_from(label: Int, code: [Instruction], registers: Regist
   0 <= label <= code.size and verdict(code[code.size - label..], registers)
 }
 
-internal spec fn ends_with(code: [Instruction], rest: [Instruction]) -> Bool {
-  rest.size <= code.size and code[code.size - rest.size..] == rest
+// Whether `after` is a few jumps and then `before`, so that every label keeps its meaning.
+internal spec fn adds_jumps(before: [Instruction], after: [Instruction], at_most: Int) -> Bool {
+  added = after.size - before.size
+  0 <= added <= at_most
+    and after[added..] == before
+    and every at in 0..added { after[at] is :jump_if(_, _) }
+}
+
+internal spec fn rejects_only_last(code: [Instruction]) -> Bool {
+  every at in 0..code.size - 1 { code[at] is not :reject }
 }
 
 pub spec fn stays_inside(code: [Instruction]) -> Bool {
@@ -212,4 +241,33 @@ pub spec fn stays_inside(code: [Instruction]) -> Bool {
 
 pub spec fn signed_value(bits: u32) -> Int {
   if bits >= 1 << 31 { bits - (1 << 32) } else { bits }
+}
+
+proof fn falls_through(code: [Instruction], rest: [Instruction], registers: Registers) {
+  require stays_inside(code), rejects_only_last(code), rest.size > 0
+  decreases code.size
+
+  claim verdict(code[..code.size - 1] + rest, registers)
+    == (verdict(code, registers) or verdict(rest, registers))
+
+  if code[0] is :jump_if(comparison, skip) {
+    next = if comparison.holds(registers) { skip + 1 } else { 1 }
+    falls_through(code[next..], rest, registers)
+    prove (code[..code.size - 1] + rest)[next..] == code[next..][..code.size - next - 1] + rest
+  }
+}
+
+proof fn bans_then_falls_through(ban: [Instruction], rest: [Instruction], registers: Registers) {
+  require stays_inside(ban), rejects_only_last(ban), rest.size > 0
+  decreases ban.size
+
+  claim verdict(ban[..ban.size - 1].map(reject_for_accept) + rest, registers)
+    == (verdict(rest, registers) and not verdict(ban, registers))
+
+  if ban[0] is :jump_if(comparison, skip) {
+    next = if comparison.holds(registers) { skip + 1 } else { 1 }
+    bans_then_falls_through(ban[next..], rest, registers)
+    prove (ban[..ban.size - 1].map(reject_for_accept) + rest)[next..]
+      == ban[next..][..ban.size - next - 1].map(reject_for_accept) + rest
+  }
 }

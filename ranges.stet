@@ -1,8 +1,8 @@
 // Turns ranges of 64-bit values into comparisons on their halves.
 
 import ./machine {
-  Comparison, Half, Label, Program, Register, Registers, Relation, ends_with, final_reject,
-  register_count, verdict, verdict_from,
+  Comparison, Half, Label, Program, Register, Registers, Relation, adds_jumps, final_reject,
+  register_count, rejects_only_last, verdict, verdict_from,
 }
 
 // The values that one register may hold, from low to high inclusive. It's empty if low > high.
@@ -54,6 +54,8 @@ internal fn translate(ranges: [Range]) -> Program {
     result.accepts(registers) == every at, range in ranges { range.admits(registers[at]) }
   }
 
+  claim rejects_only_last(result.instructions)
+  claim result.instructions.size <= 2 + 6 * ranges.size
   claim never panics
   claim terminates
 
@@ -93,6 +95,7 @@ internal fn enforce_within_base(
   range: Range,
   base: Range,
 ) {
+  claim adds_jumps(old program.instructions, program.instructions, at_most: 12)
   claim every registers: Registers {
     verdict(program.instructions, registers)
       == (verdict(old program.instructions, registers)
@@ -109,7 +112,7 @@ internal fn enforce_within_base(
 fn jump_if_outside(edit program: Program, register: Register, range: Range, target: Label) {
   require target <= program.instructions.size
 
-  claim ends_with(program.instructions, old program.instructions)
+  claim adds_jumps(old program.instructions, program.instructions, at_most: 6)
   claim every registers: Registers {
     verdict(program.instructions, registers)
       == if range.admits(registers[register]) {
@@ -147,7 +150,7 @@ fn jump_if_beyond(
 ) {
   require target <= program.instructions.size
 
-  claim ends_with(program.instructions, old program.instructions)
+  claim adds_jumps(old program.instructions, program.instructions, at_most: 3)
   claim every registers: Registers {
     verdict(program.instructions, registers)
       == if side.excludes(value_of(registers[register], is_signed), value_of(bound, is_signed)) {
