@@ -134,7 +134,7 @@ spec fn is_slot_of(field: Field, slot: Slot) -> Bool {
 }
 
 // The problems are those of the fields, in their order, and then the record's own rules.
-spec fn Refusal.explains(self, record: Record) -> Bool {
+internal spec fn Refusal.explains(self, record: Record) -> Bool {
   @record == record.name
     and @problems
       == field_problems(record.fields) + record.other_rules.map(rule => Problem.record_rule(rule))
