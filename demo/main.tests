@@ -1,6 +1,6 @@
 import system { FakeStdout }
 
-test "the demo prints a filter, its answers and a refusal" {
+test "the demo prints a filter, its answers, a refusal and a policy's explanations" {
   var stdout = FakeStdout.new()
   with Console = edit stdout { main() }
   expect stdout.out.utf8_lossy().lines() == [
@@ -16,5 +16,8 @@ test "the demo prints a filter, its answers and a refusal" {
     "seek(4294967296, 0) is rejected",
     "can't filter Write: buffer is a pointer, a slice or a borrow, which a filter can't follow; "
       + "label is a pointer, a slice or a borrow, which a filter can't follow",
+    "no shape fits: flags of Seek",
+    "allowed by Anything",
+    "forbidden by Inject",
   ]
 }

@@ -1,6 +1,6 @@
 #!/bin/sh
-# Some uses of `generate` must not compile, mostly because the package couldn't see all of a record's
-# ranges. Each case is a user's program, which has to be refused for the reason that's given.
+# Some uses of `generate` and of a policy must not compile, mostly because the package couldn't see all
+# of a record's ranges. Each case is a user's program, which has to be refused for the reason given.
 set -eu
 
 mkdir -p tmp
@@ -75,4 +75,25 @@ import argrules/fields
 data Buffer { bytes: [u8] }
 Buffer is fields.Argument { fn reading() -> fields.Reading { :refused(:no_register) } }
 data Call { buffer: Buffer }
+END
+
+is_refused "a refused policy in a constant" "call 62: has no allowed shape" <<'END'
+import argrules/policies { Policy, allow, forbid }
+data Call { pid: Int }
+data Open { path: Str }
+const sandbox = Policy([forbid<Call>(62), allow<Open>(2)])
+END
+
+is_refused "a call number past the last" "4294967296" <<'END'
+import argrules/policies { Policy, allow }
+data Call { pid: Int }
+const sandbox = Policy([allow<Call>(4294967296)])
+END
+
+is_refused "a ban with a claim" "$unclaimed" <<'END'
+import argrules/policies { forbid }
+data Call { pid: Int }
+pub type Ban { pub readonly pid: Int }
+  claim @pid <= 0
+const entry = forbid<Ban>(62)
 END
