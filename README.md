@@ -1,5 +1,5 @@
 # argrules
-Describe a system call's arguments as a record, with a range on each field, and get a program for the filter machine. The program accepts a call exactly when every argument is within its range.
+Describe a system call's arguments as a record, with a range on each field, and get a program for the filter machine. The program accepts a call exactly when every argument is within its range. A [policy](#policies) joins many such records, allowed or forbidden, for a whole sandbox.
 
 Add the package with `stet add DIR os/argrules`, where DIR is this folder.
 
@@ -29,7 +29,7 @@ That prints:
     5: accept
     6: reject
 
-demo/main.stet also shows a refusal. Build it with `stet build demo/main.stet -o tmp/demo`, and run tmp/demo.
+demo/main.stet also shows a refusal and a policy. Build it with `stet build demo/main.stet -o tmp/demo`, and run tmp/demo.
 
 ## Describing a call
 Use a `data` record or a tuple. The first field is register 0, and registers past the last field may hold anything. A record with private or read-only fields doesn't compile here, since it could have a claim that the package can't see. Nor does a refinement of a whole record, or a record with a field of another module's distinct type that isn't `pub`.
@@ -64,6 +64,49 @@ Stet only reports a rule as a range if it compares the value itself with known i
 | `it < a and it < b`, or any two bounds on the same side, where `a` or `b` is 2^63 or more | Just the tighter bound |
 | `where a < 3 and b < 9` on a record | `where a < 3, b < 9` |
 
+## Policies
+A policy is a list of entries. Each has a call number, which is a `u32`, and a record, its shape, which is allowed or forbidden. Numbers and shapes may repeat.
+
+```stet
+import os/argrules/policies { Policy, allow, forbid }
+
+data NoFile { fd: Int where it == -1 }
+data File { fd: Int where 0 <= it <= 1023 }
+data Anything {}
+data Inject { fd: i32, request: u32 where it == 0x5412 }
+
+const sandbox = Policy([allow<NoFile>(9), allow<File>(9), allow<Anything>(16), forbid<Inject>(16)])
+
+expect sandbox.program(9).accepts([1023, 0, 0, 0, 0, 0])
+expect "{sandbox.explain(9, [1024, 0, 0, 0, 0, 0])}" == "no shape fits: fd of NoFile, fd of File"
+expect sandbox.program(16).accepts([0, 0x5413, 0, 0, 0, 0])
+expect not sandbox.program(16).accepts([0, 0x5412, 0, 0, 0, 0])
+expect sandbox.explain(16, [0, 0x1_0000_5412, 0, 0, 0, 0]) == :forbidden("Inject")
+
+fn main() { Console.print("{sandbox}") }
+```
+That prints a line `call N:` for each listed call, lowest first, each followed by its program's listing.
+
+`program(call)` accepts the arguments exactly when they fit at least one of that call's allowed shapes and none of its forbidden ones, in whatever order the entries come. An unlisted call's program rejects everything.
+- Arguments fit an **allowed** shape when that record's own filter accepts them. A call with one allowed shape and nothing else gets that very filter.
+- They fit a **forbidden** shape when each field's register is either within the field's range or outside the integer or `Bool` type beneath it. The kernel ignores the upper bits of a narrow argument, so `Inject` also stops a request of 0x1_0000_5412, and any other that isn't a `u32`. **Give a ban's fields the widths that the kernel reads,** since one on an `Int` or a `u64` covers just its range.
+
+`explain(call, registers)` returns an `Explanation`, which is the first of these that applies:
+
+| Explanation | Prints as | When |
+|-|-|-|
+| `:unlisted(call)` | `call N isn't listed` | The call has no entry |
+| `:forbidden(shape)` | `forbidden by SHAPE` | It's the first forbidden shape that fits |
+| `:allowed(shape)` | `allowed by SHAPE` | It's the first allowed shape that fits |
+| `:no_shape_fits(misfits)` | `no shape fits: FIELD of SHAPE, FIELD of SHAPE` | Otherwise. There's a `Misfit { field, shape }` for each allowed entry, with its first field that's out of range |
+
+`Policy(entries)` fails with a `policies.Refusal`, which lists all of the `problems` and prints a line for each. In a `const`, that stops the build.
+
+| Problem | When |
+|-|-|
+| `:refused_shape(call, refusal)` | `generate` would refuse an entry's record, with that refusal. These come first, in the order given |
+| `:no_allowed_shape(call)` | The call has forbidden entries and no allowed one. These come lowest first. To let the rest through, allow a record with no fields |
+
 ## The machine
 The module `os/argrules/machine` defines it. A `Program` has a list of `instructions`, and `accepts(registers)` runs them from the first.
 
@@ -83,17 +126,27 @@ A `Comparison` tests whether the `high` or `low` half of one of the six register
 - A refusal lists each unfit field and each field after the sixth, in order and with one reason each, and then the record's rules that aren't ranges on one field. It has nothing else, so it names every field that was found to be a pointer, and calls no other field one.
 - Every jump lands on an instruction of the program, and every run ends with an answer and doesn't panic.
 
+These are proved for any list of entries made from such reports, for all call numbers and registers:
+- A policy's program accepts exactly when the arguments fit one of the call's allowed entries and none of its forbidden ones, so their order doesn't matter, and an unlisted call is rejected. Its jumps land inside it, as above.
+- An explanation is `:allowed` exactly when the program accepts. It's the first case that applies, and names the first shape that fits, or each allowed entry's first field that's out of range.
+- A program has at most 37 instructions for each allowed entry, 73 for each forbidden one, and one more.
+- A policy is refused exactly when an entry's record is, or a call has only forbidden entries. The refusal has each such problem, and no other.
+
 Gathering that report from a type isn't proved for every record. It's proved for the records in proved.stet, from the declaration to the filter's answer for all registers:
 - `Int` and `u64` fields with no range accept every value. A field of each narrower integer type, or a `Bool`, accepts just that type's values.
 - In a few sample records, each of up to six fields goes with its own register, the ranges on a type, a field and a record all apply, a bound of 2^63 is exact, and a rule that isn't a range refuses the record.
 - In one more, a slice, a `Str` and a `read Int` are named as pointers. In a sample tuple, a `Str` is named by its position.
 - No name in these records' refusals is blank.
+- The ban `Inject` above fits just a request that's 0x5412 or isn't a `u32`. No policy with that ban lets a request whose low half is 0x5412 through that call.
 
 The proofs trust Stet to report a `where` faithfully, and assume std's claims.
 
 ## What's only tested
-- That other records are read correctly. For several, the filter is compared with whether Stet itself will build the record from the same arguments.
+- That other records are read correctly. For several, the filter is compared with whether Stet itself will build the record from the same arguments. The type beneath a ban's field is checked by comparing generated policies with a plain version.
+- That a call with one allowed shape gets the same instructions as `generate` gives.
+- The order of a policy's problems, and that a repeated entry's problem is repeated.
 - Which other types count as pointers or aren't integers, and which spellings of a range are refused.
 - That a bound which isn't a decimal integer, or doesn't fit in an `i128`, is refused.
-- That a record with a claim, a refinement of a whole record, another module's private distinct type, a user's own reading for a type and a refusal in a `const` don't compile. That's test/misuse.sh, which `stet test --scripts` runs.
-- The listing and the refusal's wording.
+- That a record with a claim, a refinement of a whole record, another module's private distinct type, a user's own reading for a type, a call number that isn't a `u32` and a record's or a policy's refusal in a `const` don't compile. That's test/misuse.sh, which `stet test --scripts` runs.
+- That a policy of 60,000 entries can be built, run, explained and printed. That's test/large_policy.stet.
+- The listings, and the wording of refusals and explanations.
