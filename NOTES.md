@@ -1,7 +1,7 @@
 # Notes
 
 ## Open questions
-None.
+- Should an entry that nothing fits be needless beside any other? Shapes are compared register by register, so an empty range is covered in its own register, and the shape's other fields still have to be covered. If they aren't, the entry is kept, though it decides no call.
 
 ## Rules that must always hold
 1. A filter lets a call through exactly when every argument is within its field's range, whether the field is signed or unsigned.
@@ -13,8 +13,11 @@ None.
 7. A policy's program lets a call through exactly when it fits an allowed shape and no forbidden one, whatever the order of the entries. A call that isn't listed never gets through.
 8. Setting the upper bits of a narrow argument never gets a caller past a ban. A field of a forbidden shape fits if its register is within the field's range, or outside the integer or `Bool` type beneath it.
 9. An explanation says "allowed" exactly when the program accepts.
-10. A call with one allowed shape and nothing else gets that record's own filter. A program's length grows in step with its shapes, never with their combinations.
+10. A call with one allowed shape and nothing else gets that record's own filter. A program's length grows in step with its shapes that aren't needless, never with their combinations.
 11. I get no policy if any of its shapes would be refused alone, or if a call has a forbidden entry and no allowed one, and I'm told of every such problem.
+12. A call's program is that of its entries without the needless ones, in the order given. An entry is needless if one other entry of the call covers it in every register, and both are allowed or both are forbidden. Of entries that cover each other, the first is kept.
+13. Repeating an entry at the end of a policy changes none of its programs.
+14. Leaving needless entries out never makes a program longer.
 
 ## Other rules
 - A true range may be refused for its spelling, so long as README.md says what to write.
