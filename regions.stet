@@ -1,0 +1,49 @@
+// Which arguments fit a shape, in a form that can be compared with another shape's.
+
+import ./machine { register_count }
+import ./ranges { Range }
+import ./shapes { Effect, Shape }
+
+// The words that fit one register. They're those within `range`, and those outside `base`.
+data Words { base: Range, range: Range }
+
+const whole_register = Range { is_signed: false, low: 0, high: u64.max_value() }
+const every_word = Words { base: whole_register, range: whole_register }
+
+internal type Region { registers: [Words; register_count] }
+
+internal fn Region.new(shape: Shape, effect: Effect) -> Region {
+  var registers = [every_word; register_count]
+  for register, slot in shape.slots {
+    registers[register] = match effect {
+      :allows => Words { base: whole_register, range: slot.range }
+      :forbids => Words { base: slot.base, range: slot.range }
+    }
+  }
+
+  Region { registers }
+}
+
+// Whether, in each register, every word that fits `other` fits this too.
+internal fn Region.covers(self, other: Region) -> Bool {
+  for register, words in @registers {
+    if not words.covers(other.registers[register]) { return false }
+  }
+
+  true
+}
+
+// Think of the words as a circle, on which a signed range is unbroken too. A run of words that only
+// `other` has must start where a run of its own starts, or just after one of ours ends. If it
+// starts nowhere it's the whole circle, and any word shows it.
+fn Words.covers(self, other: Words) -> Bool {
+  if self == other { return true }
+  for edge in [other.range.low, other.base.high + 1, @range.high + 1, @base.low] {
+    word = u64.wrap(edge)
+    if other.contains(word) and not @contains(word) { return false }
+  }
+
+  true
+}
+
+fn Words.contains(self, word: u64) -> Bool { @range.contains(word) or not @base.contains(word) }
