@@ -1,4 +1,5 @@
 import argrules/machine { Program, Registers }
+import argrules/policies { Policy }
 
 pub fn alone(value: i128) -> Registers { [u64.wrap(value), 0, 0, 0, 0, 0] }
 
@@ -11,3 +12,18 @@ pub fn spans(program: Program, low: i128, high: i128) -> Bool {
 }
 
 pub data One<T> { value: T }
+
+// The registers for a call with these arguments, sign-extended, and 0 in the rest.
+pub fn registers_for(arguments: [Int]) -> Registers {
+  var registers: Registers = [0; 6]
+  for at, argument in arguments { registers[at] = u64.wrap(argument) }
+  registers
+}
+
+// Returns the explanation, once it has checked that the program agrees with it.
+pub fn answer(policy: Policy, call: u32, arguments: [Int]) -> Text {
+  registers = registers_for(arguments)
+  explanation = "{policy.explain(call, registers)}"
+  expect policy.program(call).accepts(registers) == explanation.starts_with("allowed")
+  explanation
+}

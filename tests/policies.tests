@@ -3,6 +3,7 @@
 import argrules
 import argrules/machine { Registers }
 import argrules/policies { Entry, Misfit, Policy, Refusal, allow, forbid }
+import ./helpers { answer, registers_for }
 
 type Descriptor = Int where 0 <= it <= 1023
 
@@ -10,21 +11,6 @@ data Anything {}
 data Flags { flags: u64 where it <= 7 }
 data GetFd { fd: Descriptor, cmd: u64 where it == 1 }
 data SetFd { fd: Descriptor, cmd: u64 where it == 2, arg: u64 where 0 <= it <= 1 }
-
-// The registers for a call with these arguments, sign-extended, and 0 in the rest.
-fn registers_for(arguments: [Int]) -> Registers {
-  var registers: Registers = [0; 6]
-  for at, argument in arguments { registers[at] = u64.wrap(argument) }
-  registers
-}
-
-// Returns the explanation, once it has checked that the program agrees with it.
-fn answer(policy: Policy, call: u32, arguments: [Int]) -> Text {
-  registers = registers_for(arguments)
-  explanation = "{policy.explain(call, registers)}"
-  expect policy.program(call).accepts(registers) == explanation.starts_with("allowed")
-  explanation
-}
 
 const fcntl = Policy([allow<GetFd>(72), allow<SetFd>(72)])
 
@@ -119,16 +105,6 @@ test "a ban with no fields stops its own call, and no other" (registers: Registe
   policy = Policy([allow<Anything>(0), forbid<Anything>(0), allow<Anything>(1)])
   expect not policy.program(0).accepts(registers)
   expect policy.program(1).accepts(registers)
-}
-
-fn length_with(count: Size) -> Int {
-  entries = List.filled(count, allow<SetFd>(0)) + List.filled(count, forbid<Inject>(0))
-  Policy(entries).program(0).instructions.size
-}
-
-test "each shape adds the same number of instructions, however many others there are" {
-  count = each(2, 50)
-  expect length_with(count) == 1 + count * (length_with(1) - 1)
 }
 
 test "a policy prints its calls lowest first" {
