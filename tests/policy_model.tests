@@ -1,7 +1,7 @@
 // Compares generated policies with a plain version of their rules. It has each record's bounds
 // written out by hand, and shares no code with the package.
 
-import argrules/machine { Registers }
+import argrules/machine { Instruction, Registers }
 import argrules/policies { Entry, Policy, allow, forbid }
 
 type Mode = distinct i8 where -2 <= it <= 1
@@ -12,8 +12,12 @@ data Narrow { a: Mode, b: u16, c: Bool } where a <= 0
 data Wide { a: u64 where it >= 1 << 63, b: u32 where it <= 1 }
 data Empty { a: u8, b: u32 where it > 0xffff_ffff }
 data Six { a: Size, b: i16, c: u8, d: Int, e: Int, f: u32 where it >= 1 }
+data Whole { a: Int, b: u64 }
+data Byte { a: u8 }
+data WideByte { a: Int where 0 <= it <= 255 }
+data Negative { a: Int where it < 0 }
 
-type Kind = anything | signed | narrow | wide | empty | six
+type Kind = anything | signed | narrow | wide | empty | six | whole | byte | wide_byte | negative
 
 data Bounds { low: i128, high: i128 }
 data ModelField { name: Text, declared: Bounds, base: Bounds }
@@ -56,6 +60,10 @@ fn model_of(kind: Kind) -> ModelShape {
       field("e", signed(64)),
       field("f", unsigned(32), span(1, 0xffff_ffff)),
     ])
+    :whole => shape("Whole", [field("a", signed(64)), field("b", unsigned(64))])
+    :byte => shape("Byte", [field("a", unsigned(8))])
+    :wide_byte => shape("WideByte", [field("a", signed(64), span(0, 255))])
+    :negative => shape("Negative", [field("a", signed(64), span(signed(64).low, -1))])
   }
 }
 
@@ -72,6 +80,10 @@ fn entry_of(line: Line) -> Entry {
     :wide => (allow<Wide>(line.call), forbid<Wide>(line.call))
     :empty => (allow<Empty>(line.call), forbid<Empty>(line.call))
     :six => (allow<Six>(line.call), forbid<Six>(line.call))
+    :whole => (allow<Whole>(line.call), forbid<Whole>(line.call))
+    :byte => (allow<Byte>(line.call), forbid<Byte>(line.call))
+    :wide_byte => (allow<WideByte>(line.call), forbid<WideByte>(line.call))
+    :negative => (allow<Negative>(line.call), forbid<Negative>(line.call))
   }
 
   if line.is_ban { forbidden } else { allowed }
@@ -79,18 +91,16 @@ fn entry_of(line: Line) -> Entry {
 
 fn has(bounds: Bounds, value: i128) -> Bool { bounds.low <= value <= bounds.high }
 
+fn fits(model: ModelField, is_ban: Bool, word: u64) -> Bool {
+  value = if model.base.low < 0 { i128(Int.wrap(word)) } else { i128(word) }
+  has(model.declared, value) or (is_ban and not has(model.base, value))
+}
+
 // The fields that stop the arguments from fitting a line's shape.
 fn obstacles(line: Line, registers: Registers) -> List<Text> {
   var names = List<Text>()
   for at, each_field in model_of(line.kind).fields {
-    value = if each_field.base.low < 0 {
-      i128(Int.wrap(registers[at]))
-    } else {
-      i128(registers[at])
-    }
-
-    fits = has(each_field.declared, value) or (line.is_ban and not has(each_field.base, value))
-    if not fits { names.push(each_field.name) }
+    if not fits(each_field, line.is_ban, registers[at]) { names.push(each_field.name) }
   }
 
   names
@@ -160,5 +170,70 @@ test "a policy agrees with the plain version, in either order" (
         expect reversed.program(call).accepts(registers) == expected.starts_with("allowed")
       }
     }
+  }
+}
+
+// Two fields can only start to differ at or beside a bound, so those are the words to try.
+fn covers(wide: Line, narrow: Line) -> Bool {
+  if wide.call != narrow.call or wide.is_ban != narrow.is_ban { return false }
+  narrow_fields = model_of(narrow.kind).fields
+  for at, outer in model_of(wide.kind).fields {
+    inner = narrow_fields.get(at) else field("any", unsigned(64))
+    for bounds in [outer.declared, outer.base, inner.declared, inner.base] {
+      for value in [bounds.low - 1, bounds.low, bounds.high, bounds.high + 1] {
+        word = u64.wrap(value)
+        if fits(inner, narrow.is_ban, word) and not fits(outer, wide.is_ban, word) { return false }
+      }
+    }
+  }
+
+  true
+}
+
+fn without_needless(lines: [Line]) -> List<Line> {
+  var kept = List<Line>()
+  for at, line in lines {
+    is_needless = lines[..at].any(earlier => covers(earlier, line))
+      or lines[at + 1..].any(later => covers(later, line) and not covers(line, later))
+    if not is_needless { kept.push(line) }
+  }
+
+  kept
+}
+
+// What a line adds to a program. It's found from a policy in which nothing could be needless.
+fn part_for(line: Line) -> List<Instruction> {
+  if line.is_ban {
+    policy = Policy([allow<Anything>(line.call), entry_of(line)])
+    instructions = policy.program(line.call).instructions
+    instructions[..instructions.size - 2]
+  } else {
+    policy = Policy([entry_of(line)])
+    instructions = policy.program(line.call).instructions
+    instructions[..instructions.size - 1]
+  }
+}
+
+// The program that has every one of a call's lines: the bans, and then the allowed shapes.
+fn whole_program(lines: [Line], call: u32) -> List<Instruction> {
+  lines.filter(line => line.call == call and line.is_ban).flat_map(part_for)
+    + lines.filter(line => line.call == call and not line.is_ban).flat_map(part_for)
+    + [:reject]
+}
+
+test "a program has just the entries that aren't needless, and a repeat doesn't change it" (
+  drawn: List<Line>,
+  kind: Kind,
+) {
+  lines = drawn + [Line { call: 0, is_ban: false, kind }, Line { call: 1, is_ban: false, kind }]
+  policy = Policy(lines.map(entry_of))
+  for call in [u32(0), 1] {
+    instructions = policy.program(call).instructions
+    expect instructions == whole_program(without_needless(lines), call)
+    expect instructions.size <= whole_program(lines, call).size
+  }
+
+  for line in lines {
+    expect "{Policy((lines + [line]).map(entry_of))}" == "{policy}"
   }
 }
