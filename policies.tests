@@ -20,3 +20,22 @@ test "each shape that's needed adds as many instructions, however many others th
   count = each(2, 50)
   expect length_with(count) == 1 + count * (length_with(1) - 1)
 }
+
+// Requests 1, 2, 3 and so on, out of order, and then one entry that covers the first half of them.
+fn scattered_requests(count: Size, effect: Effect) -> List<Entry> {
+  requests = List.filled_by(count, at => 1 + at * 7919 % count)
+  requests.map(request => request_between(request, request, effect))
+    + [request_between(1, count / 2, effect)]
+}
+
+const thousands = Policy(scattered_requests(3000, :allows))
+
+test "a constant can hold thousands of different shapes for one call" {
+  expect thousands.program(0).instructions.size == 1 + 1501 * 5
+}
+
+test "a call with tens of thousands of different shapes gets its program in good time" {
+  policy = Policy(scattered_requests(10_000, :allows) + scattered_requests(10_000, :forbids))
+  expect policy.program(0).instructions.size == 1 + 5001 * (length_with(1) - 1)
+  expect "{policy}".count("accept") == 5001
+}

@@ -12,6 +12,10 @@ const every_word = Words { base: whole_register, range: whole_register }
 
 internal type Region { registers: [Words; register_count] }
 
+// The order only serves to put similar regions near each other.
+Words is Ordered
+pub Region is Ordered
+
 internal fn Region.new(shape: Shape, effect: Effect) -> Region {
   var registers = [every_word; register_count]
   for register, slot in shape.slots {
@@ -44,6 +48,20 @@ fn Words.covers(self, other: Words) -> Bool {
   }
 
   true
+}
+
+// Makes this cover `other` too. It may then cover words that neither did.
+internal fn Region.widen(edit self, other: Region) {
+  for register in 0..register_count {
+    @registers[register] = @registers[register].widened(other.registers[register])
+  }
+}
+
+fn Words.widened(self, other: Words) -> Words {
+  if @base != other.base or @range.is_signed != other.range.is_signed { return every_word }
+  low = min(@range.low, other.range.low)
+  high = max(@range.high, other.range.high)
+  Words { base: @base, range: Range { is_signed: @range.is_signed, low, high } }
 }
 
 fn Words.contains(self, word: u64) -> Bool { @range.contains(word) or not @base.contains(word) }
