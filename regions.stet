@@ -1,6 +1,6 @@
 // Which arguments fit a shape, in a form that can be compared with another shape's.
 
-import ./machine { register_count }
+import ./machine { Register, register_count }
 import ./ranges { Range }
 import ./shapes { Effect, Shape }
 
@@ -17,6 +17,8 @@ Words is Ordered
 pub Region is Ordered
 
 internal fn Region.new(shape: Shape, effect: Effect) -> Region {
+  claim result.is_region_of(shape, effect)
+
   var registers = [every_word; register_count]
   for register, slot in shape.slots {
     registers[register] = match effect {
@@ -30,6 +32,8 @@ internal fn Region.new(shape: Shape, effect: Effect) -> Region {
 
 // Whether, in each register, every word that fits `other` fits this too.
 internal fn Region.covers(self, other: Region) -> Bool {
+  claim result == @includes(other)
+
   for register, words in @registers {
     if not words.covers(other.registers[register]) { return false }
   }
@@ -41,6 +45,10 @@ internal fn Region.covers(self, other: Region) -> Bool {
 // `other` has must start where a run of its own starts, or just after one of ours ends. If it
 // starts nowhere it's the whole circle, and any word shows it.
 fn Words.covers(self, other: Words) -> Bool {
+  claim result == every word: u64 {
+    if other.admits(word) { @admits(word) }
+  }
+
   if self == other { return true }
   for edge in [other.range.low, other.base.high + 1, @range.high + 1, @base.low] {
     word = u64.wrap(edge)
@@ -52,16 +60,44 @@ fn Words.covers(self, other: Words) -> Bool {
 
 // Makes this cover `other` too. It may then cover words that neither did.
 internal fn Region.widen(edit self, other: Region) {
+  claim @includes(old self) and @includes(other)
+
   for register in 0..register_count {
     @registers[register] = @registers[register].widened(other.registers[register])
   }
 }
 
 fn Words.widened(self, other: Words) -> Words {
+  claim every word: u64 {
+    if @admits(word) or other.admits(word) { result.admits(word) }
+  }
+
   if @base != other.base or @range.is_signed != other.range.is_signed { return every_word }
   low = min(@range.low, other.range.low)
   high = max(@range.high, other.range.high)
   Words { base: @base, range: Range { is_signed: @range.is_signed, low, high } }
 }
 
-fn Words.contains(self, word: u64) -> Bool { @range.contains(word) or not @base.contains(word) }
+fn Words.contains(self, word: u64) -> Bool {
+  claim result == @admits(word)
+
+  @range.contains(word) or not @base.contains(word)
+}
+
+spec fn Words.admits(self, word: u64) -> Bool { @range.admits(word) or not @base.admits(word) }
+
+internal spec fn Region.takes(self, register: Register, word: u64) -> Bool {
+  @registers[register].admits(word)
+}
+
+internal spec fn Region.includes(self, other: Region) -> Bool {
+  every register: Register, word: u64 {
+    if other.takes(register, word) { @takes(register, word) }
+  }
+}
+
+internal spec fn Region.is_region_of(self, shape: Shape, effect: Effect) -> Bool {
+  every register: Register, word: u64 {
+    @takes(register, word) == shape.takes(effect, register, word)
+  }
+}

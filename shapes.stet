@@ -1,6 +1,6 @@
 // A record that can be filtered, and which arguments fit it.
 
-import ./machine { Program, Registers, register_count, rejects_only_last, verdict }
+import ./machine { Program, Register, Registers, register_count, rejects_only_last, verdict }
 import ./ranges { Range }
 
 // One field. `base` is the range of the integer or Bool type beneath it.
@@ -116,6 +116,21 @@ internal spec fn Shape.bans(self, registers: Registers) -> Bool {
 }
 
 spec fn Slot.bans(self, word: u64) -> Bool { @range.admits(word) or not @base.admits(word) }
+
+// Whether a word fits one register of a shape that has this effect.
+internal spec fn Shape.takes(self, effect: Effect, register: Register, word: u64) -> Bool {
+  register >= @slots.size or match effect {
+    :allows => @slots[register].range.admits(word)
+    :forbids => @slots[register].bans(word)
+  }
+}
+
+// What it means for one shape to cover another that has the same effect.
+internal spec fn Shape.covers(self, other: Shape, effect: Effect) -> Bool {
+  every register: Register, word: u64 {
+    if other.takes(effect, register, word) { @takes(effect, register, word) }
+  }
+}
 
 internal spec fn Shape.first_fails_at(self, at: Int, registers: Registers) -> Bool {
   0 <= at < @slots.size
