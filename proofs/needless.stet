@@ -1,0 +1,61 @@
+part of needless
+
+proof fn only_firsts_are_kept(regions: [Region], count: Int) {
+  require 0 <= count <= regions.size
+  decreases count
+
+  claim range_list(0, count)
+      .filter(at => is_first(regions, at))
+      .filter(at => not is_outranked(regions, at))
+    == range_list(0, count).filter(at => not is_outranked(regions, at))
+
+  if count > 0 {
+    only_firsts_are_kept(regions, count - 1)
+    prove is_first(regions, count - 1) or is_outranked(regions, count - 1)
+  }
+}
+
+proof fn nothing_is_lost(shapes: [Shape], effect: Effect, registers: Registers) {
+  spec kept = without_needless(shapes, effect)
+
+  claim (any shape in kept { shape.fits(effect, registers) })
+    == any shape in shapes { shape.fits(effect, registers) }
+
+  positions = range_list(0, shapes.size).filter(at => not is_needless(shapes, effect, at))
+  prove every shape in kept { shapes.has(shape) }
+  if shapes.find_where(shape => shape.fits(effect, registers)) is some(at) {
+    top = best_cover(shapes, effect, at, shapes.size)
+    prove not is_needless(shapes, effect, top)
+    covering_keeps_what_fits(shapes[top], shapes[at], effect, registers)
+    prove range_list(0, shapes.size)[top] == top
+    prove positions.has(top)
+    prove kept.has(shapes[top])
+  }
+}
+
+// Starts from one shape, and moves to each of the first `count` that makes the last one needless.
+spec fn best_cover(shapes: [Shape], effect: Effect, at: Int, count: Int) -> Int {
+  require 0 <= at < shapes.size, 0 <= count <= shapes.size
+  decreases count
+
+  claim 0 <= result < shapes.size and shapes[result].covers(shapes[at], effect)
+  claim every other in 0..count { not makes_needless(shapes, effect, other, result) }
+
+  if count == 0 { return at }
+  best = best_cover(shapes, effect, at, count - 1)
+  if makes_needless(shapes, effect, count - 1, best) { count - 1 } else { best }
+}
+
+proof fn covering_keeps_what_fits(
+  wide: Shape,
+  narrow: Shape,
+  effect: Effect,
+  registers: Registers,
+) {
+  require wide.covers(narrow, effect), narrow.fits(effect, registers)
+
+  claim wide.fits(effect, registers)
+
+  prove every at in 0..6 { narrow.takes(effect, at, registers[at]) }
+  prove every at in 0..6 { wide.takes(effect, at, registers[at]) }
+}
