@@ -185,6 +185,8 @@ internal fn Program.unless(self, ban: Program) -> Program {
   proved require rejects_only_last(ban.instructions)
 
   claim result.instructions.size == ban.instructions.size - 1 + @instructions.size
+  claim result.instructions
+    == ban.instructions[..ban.instructions.size - 1].map(reject_for_accept) + @instructions
   claim if ban.instructions.size == 1 { result.instructions == @instructions }
   claim every registers: Registers {
     verdict(result.instructions, registers)
@@ -197,7 +199,7 @@ internal fn Program.unless(self, ban: Program) -> Program {
   Program { instructions: checks.map(reject_for_accept) + @instructions }
 }
 
-fn reject_for_accept(instruction: Instruction) -> Instruction {
+internal fn reject_for_accept(instruction: Instruction) -> Instruction {
   if instruction is :accept { :reject } else { instruction }
 }
 

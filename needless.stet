@@ -4,12 +4,15 @@ part proofs/needless
 
 import ./machine { Registers }
 import ./regions { Region }
-import ./shapes { Effect, Shape }
+import ./shapes { Effect, Shape, parts_for }
 
 // Returns the shapes that aren't needless, in the order given. They all have this effect.
 internal fn needed(shapes: [Shape], effect: Effect) -> List<Shape> {
   claim result == without_needless(shapes, effect)
   claim result.size <= shapes.size
+  claim parts_for(result, effect).size <= parts_for(shapes, effect).size by {
+    nothing_is_added(shapes, effect, shapes.size)
+  }
 
   // No call gets a different answer for the shapes that are left out.
   claim every registers: Registers {

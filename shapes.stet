@@ -1,6 +1,9 @@
 // A record that can be filtered, and which arguments fit it.
 
-import ./machine { Program, Register, Registers, register_count, rejects_only_last, verdict }
+import ./machine {
+  Instruction, Program, Register, Registers, register_count, reject_for_accept, rejects_only_last,
+  verdict,
+}
 import ./ranges { Range }
 
 // One field. `base` is the range of the integer or Bool type beneath it.
@@ -16,6 +19,8 @@ internal fn Shape.filter(self) -> Program {
   claim every registers: Registers { result.accepts(registers) == @admits(registers) }
   claim rejects_only_last(result.instructions)
   claim result.instructions.size <= 2 + 6 * @slots.size
+  claim never panics
+  claim terminates
 
   ranges.translate(@slots.map(slot => slot.range))
 }
@@ -27,6 +32,8 @@ fn Shape.ban_filter(self) -> Program {
   claim every registers: Registers { result.accepts(registers) == @bans(registers) }
   claim rejects_only_last(result.instructions)
   claim result.instructions.size <= 2 + 12 * @slots.size
+  claim never panics
+  claim terminates
 
   var program = Program.accept_all()
   for register, slot in reverse @slots {
@@ -73,6 +80,7 @@ internal fn program_for(allowed: [Shape], forbidden: [Shape]) -> Program {
 
   // A range takes at most six comparisons, and a ban checks two ranges for each of six registers.
   claim result.instructions.size <= 1 + 37 * allowed.size + 73 * forbidden.size
+  claim result.instructions == joined(allowed, forbidden)
   claim if allowed.size == 1 and forbidden.is_empty() {
     result.instructions == allowed[0].filter().instructions
   }
@@ -85,6 +93,7 @@ internal fn program_for(allowed: [Shape], forbidden: [Shape]) -> Program {
     }
 
     invariant any_allowed.instructions.size <= 1 + 37 * done
+    invariant any_allowed.instructions == parts_for(allowed[..done], :allows) + [:reject]
     invariant if done == 1 { any_allowed.instructions == allowed[0].filter().instructions }
 
     any_allowed.or_else(shape.filter())
@@ -98,11 +107,28 @@ internal fn program_for(allowed: [Shape], forbidden: [Shape]) -> Program {
     }
 
     invariant any_forbidden.instructions.size <= 1 + 73 * done
+    invariant any_forbidden.instructions == parts_for(forbidden[..done], :forbids) + [:reject]
 
     any_forbidden.or_else(shape.ban_filter())
   }
 
   any_allowed.unless(any_forbidden)
+}
+
+// The instructions that have every one of these shapes, needless or not.
+internal spec fn joined(allowed: [Shape], forbidden: [Shape]) -> [Instruction] {
+  parts_for(forbidden, :forbids).map(reject_for_accept) + parts_for(allowed, :allows) + [:reject]
+}
+
+internal spec fn parts_for(shapes: [Shape], effect: Effect) -> [Instruction] {
+  last = shapes.last() else return []
+  parts_for(shapes[..shapes.size - 1], effect) + last.part(effect)
+}
+
+// A shape's own program, without the last `reject`.
+internal spec fn Shape.part(self, effect: Effect) -> [Instruction] {
+  program = if effect is :allows { @filter() } else { @ban_filter() }
+  program.instructions[..program.instructions.size - 1]
 }
 
 // What it means to fit an allowed shape.

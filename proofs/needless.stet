@@ -59,3 +59,77 @@ proof fn covering_keeps_what_fits(
   prove every at in 0..6 { narrow.takes(effect, at, registers[at]) }
   prove every at in 0..6 { wide.takes(effect, at, registers[at]) }
 }
+
+spec fn kept_before(count: Int, shapes: [Shape], effect: Effect) -> [Shape] {
+  require 0 <= count <= shapes.size
+
+  range_list(0, count).filter(at => not is_needless(shapes, effect, at)).map(at => shapes[at])
+}
+
+proof fn kept_step(count: Int, shapes: [Shape], effect: Effect) {
+  require 0 < count <= shapes.size
+
+  claim kept_before(count, shapes, effect)
+    == if is_needless(shapes, effect, count - 1) {
+      kept_before(count - 1, shapes, effect)
+    } else {
+      kept_before(count - 1, shapes, effect) + [shapes[count - 1]]
+    }
+}
+
+proof fn nothing_is_added(shapes: [Shape], effect: Effect, count: Int) {
+  require 0 <= count <= shapes.size
+  decreases count
+
+  claim parts_for(kept_before(count, shapes, effect), effect).size
+    <= parts_for(shapes[..count], effect).size
+
+  if count > 0 {
+    nothing_is_added(shapes, effect, count - 1)
+    kept_step(count, shapes, effect)
+  }
+}
+
+internal proof fn a_repeat_is_left_out(shapes: [Shape], repeat: Shape, effect: Effect) {
+  require shapes.has(repeat)
+
+  claim without_needless(shapes + [repeat], effect) == without_needless(shapes, effect)
+
+  longer = shapes + [repeat]
+  if shapes.find(repeat) is some(first) {
+    prove makes_needless(longer, effect, first, shapes.size)
+    kept_step(longer.size, longer, effect)
+    prove every one in 0..shapes.size, at in 0..shapes.size {
+      makes_needless(longer, effect, one, at) == makes_needless(shapes, effect, one, at)
+    }
+
+    prove every at in 0..shapes.size {
+      if makes_needless(longer, effect, shapes.size, at) {
+        makes_needless(shapes, effect, first, at)
+      }
+    }
+
+    prove every at in 0..shapes.size {
+      is_needless(longer, effect, at) == is_needless(shapes, effect, at)
+    }
+
+    same_are_kept(shapes.size, longer, shapes, effect)
+  }
+}
+
+proof fn same_are_kept(count: Int, a: [Shape], b: [Shape], effect: Effect) {
+  require 0 <= count <= a.size, count <= b.size
+  require every at in 0..count {
+    a[at] == b[at] and is_needless(a, effect, at) == is_needless(b, effect, at)
+  }
+
+  decreases count
+
+  claim kept_before(count, a, effect) == kept_before(count, b, effect)
+
+  if count > 0 {
+    same_are_kept(count - 1, a, b, effect)
+    kept_step(count, a, effect)
+    kept_step(count, b, effect)
+  }
+}
