@@ -24,17 +24,7 @@ internal fn needed(shapes: [Shape], effect: Effect) -> List<Shape> {
 
   if shapes.size <= 1 { return shapes }
   regions = shapes.map(shape => Region(shape, effect))
-  prove every at in 0..shapes.size { regions[at].is_region_of(shapes[at], effect) }
-  prove every a in 0..shapes.size, b in 0..shapes.size {
-    regions[a].includes(regions[b]) == shapes[a].covers(shapes[b], effect)
-  }
-
   prove every at in 0..shapes.size { is_outranked(regions, at) == is_needless(shapes, effect, at) }
-  proof filter_same(
-    range_list(0, shapes.size),
-    at => not is_outranked(regions, at),
-    at => not is_needless(shapes, effect, at),
-  )
   positions_to_keep(regions).map(at => shapes[at])
 }
 

@@ -94,7 +94,6 @@ internal fn program_for(allowed: [Shape], forbidden: [Shape]) -> Program {
 
     invariant any_allowed.instructions.size <= 1 + 37 * done
     invariant any_allowed.instructions == parts_for(allowed[..done], :allows) + [:reject]
-    invariant if done == 1 { any_allowed.instructions == allowed[0].filter().instructions }
 
     any_allowed.or_else(shape.filter())
   }

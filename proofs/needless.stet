@@ -1,3 +1,5 @@
+// Lemmas about which shapes are kept.
+
 part of needless
 
 proof fn only_firsts_are_kept(regions: [Region], count: Int) {
@@ -15,6 +17,7 @@ proof fn only_firsts_are_kept(regions: [Region], count: Int) {
   }
 }
 
+// A needless shape may be covered by another needless one, but that chain ends at one that's kept.
 proof fn nothing_is_lost(shapes: [Shape], effect: Effect, registers: Registers) {
   spec kept = without_needless(shapes, effect)
 
@@ -22,14 +25,12 @@ proof fn nothing_is_lost(shapes: [Shape], effect: Effect, registers: Registers) 
     == any shape in shapes { shape.fits(effect, registers) }
 
   positions = range_list(0, shapes.size).filter(at => not is_needless(shapes, effect, at))
-  prove every shape in kept { shapes.has(shape) }
   if shapes.find_where(shape => shape.fits(effect, registers)) is some(at) {
     top = best_cover(shapes, effect, at, shapes.size)
     prove not is_needless(shapes, effect, top)
     covering_keeps_what_fits(shapes[top], shapes[at], effect, registers)
     prove range_list(0, shapes.size)[top] == top
     prove positions.has(top)
-    prove kept.has(shapes[top])
   }
 }
 
@@ -55,9 +56,6 @@ proof fn covering_keeps_what_fits(
   require wide.covers(narrow, effect), narrow.fits(effect, registers)
 
   claim wide.fits(effect, registers)
-
-  prove every at in 0..6 { narrow.takes(effect, at, registers[at]) }
-  prove every at in 0..6 { wide.takes(effect, at, registers[at]) }
 }
 
 spec fn kept_before(count: Int, shapes: [Shape], effect: Effect) -> [Shape] {
@@ -97,22 +95,8 @@ internal proof fn a_repeat_is_left_out(shapes: [Shape], repeat: Shape, effect: E
 
   longer = shapes + [repeat]
   if shapes.find(repeat) is some(first) {
+    // The original makes the repeat needless, and also any shape that the repeat would.
     prove makes_needless(longer, effect, first, shapes.size)
-    kept_step(longer.size, longer, effect)
-    prove every one in 0..shapes.size, at in 0..shapes.size {
-      makes_needless(longer, effect, one, at) == makes_needless(shapes, effect, one, at)
-    }
-
-    prove every at in 0..shapes.size {
-      if makes_needless(longer, effect, shapes.size, at) {
-        makes_needless(shapes, effect, first, at)
-      }
-    }
-
-    prove every at in 0..shapes.size {
-      is_needless(longer, effect, at) == is_needless(shapes, effect, at)
-    }
-
     same_are_kept(shapes.size, longer, shapes, effect)
   }
 }
@@ -130,6 +114,5 @@ proof fn same_are_kept(count: Int, a: [Shape], b: [Shape], effect: Effect) {
   if count > 0 {
     same_are_kept(count - 1, a, b, effect)
     kept_step(count, a, effect)
-    kept_step(count, b, effect)
   }
 }
