@@ -10,6 +10,8 @@ import ./shapes { Effect, Shape, parts_for }
 internal fn needed(shapes: [Shape], effect: Effect) -> List<Shape> {
   claim result == without_needless(shapes, effect)
   claim result.size <= shapes.size
+  claim never panics
+  claim terminates
   claim parts_for(result, effect).size <= parts_for(shapes, effect).size by {
     nothing_is_added(shapes, effect, shapes.size)
   }
@@ -76,6 +78,8 @@ data Group { members: List<Int>, outline: Region }
 const group_size = 64
 
 fn groups_of(regions: [Region], positions: [Int]) -> List<Group> {
+  proved require every at in positions { 0 <= at < regions.size }
+
   claim every group in result { group.is_outlined(regions) }
   claim every at in positions {
     any group in result { group.members.has(at) }
@@ -98,6 +102,8 @@ fn groups_of(regions: [Region], positions: [Int]) -> List<Group> {
 }
 
 fn Group.new(regions: [Region], members: [Int]) -> Group {
+  proved require members.size > 0, every at in members { 0 <= at < regions.size }
+
   claim result.members == members and result.is_outlined(regions)
 
   var outline = regions[members[0]]
@@ -119,6 +125,8 @@ fn is_displaced(regions: [Region], groups: [Group], at: Int) -> Bool {
 
 // Whether one region makes another needless. Of those that cover each other, the first is kept.
 fn displaces(regions: [Region], one: Int, other: Int) -> Bool {
+  proved require 0 <= one < regions.size, 0 <= other < regions.size
+
   claim result == outranks(regions, one, other)
 
   regions[one].covers(regions[other]) and (one < other or not regions[other].covers(regions[one]))

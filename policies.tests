@@ -28,6 +28,7 @@ fn scattered_requests(count: Size, effect: Effect) -> List<Entry> {
     + [request_between(1, count / 2, effect)]
 }
 
+// The compiler notes that this is slow to work out. What matters is that it's within the limit.
 const thousands = Policy(scattered_requests(3000, :allows))
 
 test "a constant can hold thousands of different shapes for one call" {

@@ -42,6 +42,9 @@ fn Shape.ban_filter(self) -> Program {
         == every at in register..@slots.size { @slots[at].bans(registers[at]) }
     }
 
+    // This shows that the function returns, which the claims about `Shape.part` need.
+    invariant program.instructions.size <= 2 + 12 * (@slots.size - register)
+
     ranges.enforce_within_base(edit program, register, slot.range, slot.base)
   }
 

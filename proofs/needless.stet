@@ -75,6 +75,10 @@ proof fn kept_step(count: Int, shapes: [Shape], effect: Effect) {
     }
 }
 
+proof fn one_more_part(shapes: [Shape], next: Shape, effect: Effect) {
+  claim parts_for(shapes + [next], effect) == parts_for(shapes, effect) + next.part(effect)
+}
+
 proof fn nothing_is_added(shapes: [Shape], effect: Effect, count: Int) {
   require 0 <= count <= shapes.size
   decreases count
@@ -85,6 +89,11 @@ proof fn nothing_is_added(shapes: [Shape], effect: Effect, count: Int) {
   if count > 0 {
     nothing_is_added(shapes, effect, count - 1)
     kept_step(count, shapes, effect)
+
+    // Without these, the proof is found here but not always in a user's project.
+    one_more_part(shapes[..count - 1], shapes[count - 1], effect)
+    one_more_part(kept_before(count - 1, shapes, effect), shapes[count - 1], effect)
+    prove shapes[..count] == shapes[..count - 1] + [shapes[count - 1]]
   }
 }
 
