@@ -91,6 +91,14 @@ That prints a line `call N:` for each listed call, lowest first, each followed b
 - Arguments fit an **allowed** shape when that record's own filter accepts them. A call with one allowed shape and nothing else gets that very filter.
 - They fit a **forbidden** shape when each field's register is either within the field's range or outside the integer or `Bool` type beneath it. The kernel ignores the upper bits of a narrow argument, so `Inject` also stops a request of 0x1_0000_5412, and any other that isn't a `u32`. **Give a ban's fields the widths that the kernel reads,** since one on an `Int` or a `u64` covers just its range.
 
+**Needless entries cost nothing in a program,** so a policy can be put together from lists that overlap. An entry is needless when another entry of the same call covers it, and both are allowed or both are forbidden. The program is made from the rest, in the order given.
+- One shape covers another when, in each register, every value that fits the other fits it too. Descriptors 0 to 1023 cover descriptors 0 to 2. Names and signedness don't matter, and a register past the last field may hold anything.
+- For a ban, that includes the values outside a field's type. So a ban on a `u64` from 0x5400 to 0x54ff doesn't cover `Inject`, but one on a `u32` does.
+- The wider entry may come earlier or later. Of entries that cover each other, the first is kept.
+- One entry has to do the covering alone, so ranges aren't merged.
+
+Explanations and refusals go by every entry as it was given, so they may name a needless one.
+
 `explain(call, registers)` returns an `Explanation`, which is the first of these that applies:
 
 | Explanation | Prints as | When |
@@ -129,6 +137,8 @@ A `Comparison` tests whether the `high` or `low` half of one of the six register
 These are proved for any list of entries made from such reports, for all call numbers and registers:
 - A policy's program accepts exactly when the arguments fit one of the call's allowed entries and none of its forbidden ones, so their order doesn't matter, and an unlisted call is rejected. Its jumps land inside it, as above.
 - An explanation is `:allowed` exactly when the program accepts. It's the first case that applies, and names the first shape that fits, or each allowed entry's first field that's out of range.
+- A program is the code for each of the call's forbidden entries and then each allowed one, in the order given, without exactly those that are needless. It's never longer than it would be with all of them.
+- Repeating an entry at the end of a policy changes none of its programs.
 - A program has at most 37 instructions for each allowed entry, 73 for each forbidden one, and one more.
 - A policy is refused exactly when an entry's record is, or a call has only forbidden entries. The refusal has each such problem, and no other.
 
@@ -148,5 +158,5 @@ The proofs trust Stet to report a `where` faithfully, and assume std's claims.
 - Which other types count as pointers or aren't integers, and which spellings of a range are refused.
 - That a bound which isn't a decimal integer, or doesn't fit in an `i128`, is refused.
 - That a record with a claim, a refinement of a whole record, another module's private distinct type, a user's own reading for a type, a call number that isn't a `u32` and a record's or a policy's refusal in a `const` don't compile. That's test/misuse.sh, which `stet test --scripts` runs.
-- That a policy of 60,000 entries can be built, run, explained and printed. That's test/large_policy.stet.
+- That a policy of 80,000 entries can be built, run, explained and printed. That's test/large_policy.stet. In policies.tests, one call has 20,000 different entries, and one in a constant has 3,000.
 - The listings, and the wording of refusals and explanations.
