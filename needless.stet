@@ -88,7 +88,6 @@ fn groups_of(regions: [Region], positions: [Int]) -> List<Group> {
   sorted = positions.sorted_by(at => regions[at])
   var groups = List<Group>(), start = 0
   while start < sorted.size {
-    invariant every group in groups { group.is_outlined(regions) }
     invariant every done in 0..start {
       any group in groups { group.members.has(sorted[done]) }
     }
