@@ -126,7 +126,7 @@ The module `os/argrules/machine` defines it. A `Program` has a list of `instruct
 A `Comparison` tests whether the `high` or `low` half of one of the six registers is `below` or `above` a 32-bit constant. With `signed_below` and `signed_above`, both are read as two's complement.
 
 ## What's proved
-`generate` starts from what Stet reports about a record: each field's type, and the rules on the type, the field and the record. These are proved for any such report, and for all values of the registers:
+The package first reads a record, to find each field's range, the integer type beneath it and the record's own rules. That reading is proved only for the sample records at the end of this section. From there on, these are proved for every record, and for all values of the registers:
 - The filter accepts a call exactly when each register is within its field's range, signed or unsigned, and meets every one of the record's own rules.
 - Applying a list of rules to a range removes just the values that their bounds, open or closed, rule out. If one of them isn't a range, the field is refused for the first such rule.
 - Each of the record's own rules goes to the one field that it names, or else refuses the record.
@@ -134,22 +134,22 @@ A `Comparison` tests whether the `high` or `low` half of one of the six register
 - A refusal lists each unfit field and each field after the sixth, in order and with one reason each, and then the record's rules that aren't ranges on one field. It has nothing else, so it names every field that was found to be a pointer, and calls no other field one.
 - Every jump lands on an instruction of the program, and every run ends with an answer and doesn't panic.
 
-These are proved for any list of entries made from such reports, for all call numbers and registers:
+These are proved for every policy, once its records have been read, and for all call numbers and registers:
 - A policy's program accepts exactly when the arguments fit one of the call's allowed entries and none of its forbidden ones, so their order doesn't matter, and an unlisted call is rejected. Its jumps land inside it, as above.
 - An explanation is `:allowed` exactly when the program accepts. It's the first case that applies, and names the first shape that fits, or each allowed entry's first field that's out of range.
-- A program is the code for each of the call's forbidden entries and then each allowed one, in the order given, without exactly those that are needless. It's never longer than it would be with all of them.
+- A program leaves out the needless entries and no others, and is never longer for it. It checks the forbidden entries and then the allowed ones, each in the order given.
 - Repeating an entry at the end of a policy changes none of its programs.
 - A program has at most 37 instructions for each allowed entry, 73 for each forbidden one, and one more.
 - A policy is refused exactly when an entry's record is, or a call has only forbidden entries. The refusal has each such problem, and no other.
 
-Gathering that report from a type isn't proved for every record. It's proved for the records in proved.stet, from the declaration to the filter's answer for all registers:
+For the sample records in proved.stet, the proof goes all the way from the declaration to the answer, for all registers:
 - `Int` and `u64` fields with no range accept every value. A field of each narrower integer type, or a `Bool`, accepts just that type's values.
 - In a few sample records, each of up to six fields goes with its own register, the ranges on a type, a field and a record all apply, a bound of 2^63 is exact, and a rule that isn't a range refuses the record.
 - In one more, a slice, a `Str` and a `read Int` are named as pointers. In a sample tuple, a `Str` is named by its position.
 - No name in these records' refusals is blank.
-- The ban `Inject` above fits just a request that's 0x5412 or isn't a `u32`. No policy with that ban lets a request whose low half is 0x5412 through that call.
+- The ban `Inject` above fits just a request that's 0x5412 or isn't a `u32`. No policy with that ban lets a request whose low half is 0x5412 through that call. Other bans stop upper bits only if each field's width was read correctly, which is only tested.
 
-The proofs trust Stet to report a `where` faithfully, and assume std's claims.
+The proofs trust Stet to report a `where` faithfully, and assume std's claims. They don't say how long a policy takes to build, or that it fits within Stet's limit on the work for a `const`.
 
 ## What's only tested
 - That other records are read correctly. For several, the filter is compared with whether Stet itself will build the record from the same arguments. The type beneath a ban's field is checked by comparing generated policies with a plain version.
@@ -158,5 +158,5 @@ The proofs trust Stet to report a `where` faithfully, and assume std's claims.
 - Which other types count as pointers or aren't integers, and which spellings of a range are refused.
 - That a bound which isn't a decimal integer, or doesn't fit in an `i128`, is refused.
 - That a record with a claim, a refinement of a whole record, another module's private distinct type, a user's own reading for a type, a call number that isn't a `u32` and a record's or a policy's refusal in a `const` don't compile. That's test/misuse.sh, which `stet test --scripts` runs.
-- That a policy of 80,000 entries can be built, run, explained and printed. That's test/large_policy.stet. In policies.tests, one call has 20,000 different entries, and one in a constant has 3,000.
+- That a policy of 80,000 entries can be built, run, explained and printed. That's test/large_policy.stet. In policies.tests, one call has 20,000 different entries, and one in a constant has 3,000. Those differ in just one field. If they differ in two, 2,500 can be too many for a constant.
 - The listings, and the wording of refusals and explanations.
