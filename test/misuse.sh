@@ -84,6 +84,14 @@ data Open { path: Str }
 const sandbox = Policy([forbid<Call>(62), allow<Open>(2)])
 END
 
+is_refused "a ban past its type in a constant" \
+  "call 16: can't forbid Call: request has a bound outside its type" <<'END'
+import argrules/policies { Policy, allow, forbid }
+data Anything {}
+data Call { request: i32 where 0x4000_0000 <= it <= 0xbfff_ffff }
+const sandbox = Policy([allow<Anything>(16), forbid<Call>(16)])
+END
+
 is_refused "a call number past the last" "4294967296" <<'END'
 import argrules/policies { Policy, allow }
 data Call { pid: Int }

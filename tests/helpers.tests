@@ -1,5 +1,5 @@
 import argrules/machine { Program, Registers }
-import argrules/policies { Policy }
+import argrules/policies { Entry, Policy, Refusal }
 
 pub fn alone(value: i128) -> Registers { [u64.wrap(value), 0, 0, 0, 0, 0] }
 
@@ -26,4 +26,9 @@ pub fn answer(policy: Policy, call: u32, arguments: [Int]) -> Text {
   explanation = "{policy.explain(call, registers)}"
   expect policy.program(call).accepts(registers) == explanation.starts_with("allowed")
   explanation
+}
+
+pub fn refusal_of(entries: [Entry]) -> Refusal {
+  _ = Policy(entries) catch refusal { return refusal }
+  panic("the policy wasn't refused")
 }

@@ -2,8 +2,8 @@
 
 import argrules
 import argrules/machine { Registers }
-import argrules/policies { Entry, Misfit, Policy, Refusal, allow, forbid }
-import ./helpers { answer, registers_for }
+import argrules/policies { Misfit, Policy, allow, forbid }
+import ./helpers { answer, refusal_of, registers_for }
 
 type Descriptor = Int where 0 <= it <= 1023
 
@@ -140,11 +140,6 @@ test "a constant can hold hundreds of calls, and hundreds of shapes for one" {
 
 data Open { path: Str }
 data Write { fd: Descriptor, buf: [u8] }
-
-fn refusal_of(entries: [Entry]) -> Refusal {
-  _ = Policy(entries) catch refusal { return refusal }
-  panic("the policy wasn't refused")
-}
 
 fn pointer_in(call: u32, record: Str, field: Str) -> policies.Problem {
   :refused_shape(call, argrules.Refusal { record, problems: [:field(field, :pointer)] })
