@@ -20,6 +20,9 @@ internal data Record { name: Text, fields: List<Field>, other_rules: List<Text> 
 internal trait Argument reads {
   reading() -> Reading
 
+  // The rules of the type, and of each type beneath it.
+  rules() -> List<Rule> { [] }
+
   else "Describe the arguments as a `data` record, and make any distinct type in it `pub`."
 }
 
@@ -31,19 +34,21 @@ internal trait Unclaimed builds {
 
 every record of Argument is Unclaimed {}
 
-// What the compiler reports about a record. Each field has its type's reading, and the record's own
-// `rules` have yet to be applied.
-internal data Declaration { name: Text, fields: List<Field>, rules: List<Rule> }
+// What the compiler reports about a record. The record's own `rules` have yet to be applied.
+internal data Declaration { name: Text, fields: List<DeclaredField>, rules: List<Rule> }
+
+// A field, with its type's reading and the rules that went into that.
+internal data DeclaredField { name: Text, reading: Reading, rules: List<Rule> }
 
 internal fn walk<R: Unclaimed + record of Argument>() -> Declaration {
   // A refusal prints these names, so none may be blank.
   claim not result.name.is_empty()
   claim every field in result.fields { not field.name.is_empty() }
 
-  var fields = List<Field>()
+  var fields = List<DeclaredField>()
   for part<F> in R {
     name = if R.facts.is_tuple { "{part.index}" } else { Text(part.name) }
-    fields.push(Field { name, reading: F.reading() })
+    fields.push(DeclaredField { name, reading: F.reading(), rules: F.rules() })
   }
 
   record_name = if R.facts.is_tuple { "a tuple" } else { R.facts.name }
@@ -179,6 +184,11 @@ every wrapper of Argument is Argument {
     for _part<F> in Self { return narrowed(F.reading(), Self.facts.rules) }
     panic("a wrapper has one part")
   }
+
+  fn rules() -> List<Rule> {
+    for _part<F> in Self { return F.rules() + Self.facts.rules }
+    panic("a wrapper has one part")
+  }
 }
 
 every other type is Argument {
@@ -247,6 +257,28 @@ internal spec fn Declaration.permits(self, registers: Registers) -> Bool {
       @owner_of(rule) is some(at)
         and @fields[at].reading is :range(range, _)
         and allows(rule, value_of(registers[at], range.is_signed))
+    }
+}
+
+// Whether the integer type beneath a field holds each bound that its type or the record puts on it.
+internal spec fn Declaration.holds_bounds_of(self, at: Int) -> Bool {
+  if @fields.get(at) is some(field) and field.reading is :range(_, base) {
+    (every rule in field.rules { holds_bounds(base, rule) })
+      and every rule in @rules {
+        if @owner_of(rule) == at { holds_bounds(base, rule) }
+      }
+  } else {
+    true
+  }
+}
+
+// "Above -1" counts as 0, and "below 256" as 255.
+spec fn holds_bounds(base: Range, rule: Rule) -> Bool {
+  (if rule.range?.low is some(end) and bound_of(end) is some(low) {
+    base.has(if end.is_open { low + 1 } else { low })
+  })
+    and if rule.range?.high is some(end) and bound_of(end) is some(high) {
+      base.has(if end.is_open { high - 1 } else { high })
     }
 }
 

@@ -43,10 +43,14 @@ test "a field is refused for its first rule that isn't a range" {
 
 fn byte_named(name: Str, high: u64 = 255) -> Field { Field { name, reading: byte_up_to(high) } }
 
+fn declared_byte(name: Str) -> DeclaredField {
+  DeclaredField { name, reading: unsigned(255), rules: [] }
+}
+
 test "a record's rule goes to the field that it names, and to no other" {
   declaration = Declaration {
     name: "Call",
-    fields: [byte_named("a"), byte_named("ab"), byte_named("b")],
+    fields: ["a", "ab", "b"].map(name => declared_byte(name)),
     rules: [at_most("b", closed(9)), not_a_range("a < b"), at_most("a", closed(7))],
   }
 
@@ -59,7 +63,7 @@ test "a record's rule goes to the field that it names, and to no other" {
 
 test "a range that names no field is kept as a rule of the record, and not dropped" {
   rule = at_most(each("", "b", "a.size"), closed(7))
-  record = Declaration { name: "Call", fields: [byte_named("a")], rules: [rule] }.apply_rules()
+  record = Declaration { name: "Call", fields: [declared_byte("a")], rules: [rule] }.apply_rules()
   expect record == Record { name: "Call", fields: [byte_named("a")], other_rules: ["the limit"] }
 }
 

@@ -29,7 +29,16 @@ pub fn forbid<R: Unclaimed + record of Argument>(call: u32) -> Entry {
   claim result.call == call and result.effect is :forbids
   claim result.outcome.stands_for(fields.walk<R>())
 
-  Entry { call, effect: :forbids, outcome: outcome_of(fields.walk<R>()) }
+  Entry { call, effect: :forbids, outcome: outcome_of_ban(fields.walk<R>()) }
+}
+
+fn outcome_of_ban(declared: Declaration) -> Outcome {
+  claim result.stands_for(declared)
+  claim if result is :shape(_) {
+    every at in 0..declared.fields.size { declared.holds_bounds_of(at) }
+  }
+
+  outcome_of(declared)
 }
 
 fn outcome_of(declared: Declaration) -> Outcome {
