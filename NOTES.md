@@ -14,7 +14,7 @@
 8. Setting the upper bits of a narrow argument never gets a caller past a ban. A field of a forbidden shape fits if its register is within the field's range, or outside the integer or `Bool` type beneath it.
 9. An explanation says "allowed" exactly when the program accepts.
 10. A call with one allowed shape and nothing else gets that record's own filter. A program's length grows in step with its shapes that aren't needless, never with their combinations.
-11. I get no policy if any of its shapes would be refused alone, or if a call has a forbidden entry and no allowed one, and I'm told of every such problem.
+11. I get no policy if any of its shapes would be refused alone, if a ban has a bound that the integer type beneath its field can't hold, or if a call has a forbidden entry and no allowed one, and I'm told of every such problem and each such field.
 12. A call's program is that of its entries without the needless ones, in the order given. An entry is needless if one other entry of the call covers it in every register, and both are allowed or both are forbidden. Of entries that cover each other, the first is kept.
 13. Repeating an entry at the end of a policy changes none of its programs.
 14. Leaving needless entries out never makes a program longer.
@@ -23,6 +23,7 @@
 - A true range may be refused for its spelling, so long as README.md says what to write.
 - A record with private fields needn't compile.
 - A range that holds no value isn't refused. Its filter rejects every call. In a forbidden shape, that field fits only the values outside its type.
+- A bound is outside its type if it's beyond either end, so a ban on a `u8` above 255 is refused.
 - A refusal lists the fields in their order, with one reason for each, and then the record's own rules that aren't ranges.
 - A refusal or an explanation calls a tuple "a tuple", and names its fields by position, from "0".
 - An entry that's repeated is repeated in a policy's refusal, and in "no shape fits".

@@ -91,6 +91,8 @@ That prints a line `call N:` for each listed call, lowest first, each followed b
 - Arguments fit an **allowed** shape when that record's own filter accepts them. A call with one allowed shape and nothing else gets that very filter.
 - They fit a **forbidden** shape when each field's register is either within the field's range or outside the integer or `Bool` type beneath it. The kernel ignores the upper bits of a narrow argument, so `Inject` also stops a request of 0x1_0000_5412, and any other that isn't a `u32`. **Give a ban's fields the widths that the kernel reads,** since one on an `Int` or a `u64` covers just its range.
 
+**A ban's bounds have to fit its fields' types,** or the policy is refused. The kernel reads -1 in a `u32` as 0xffff_ffff, which a ban from -1 to 0 wouldn't stop. So write the values as the type holds them, in two bans if need be. Every bound counts, on the field, its type or the record, even beside a tighter one or in a needless entry. `it < 256` counts as 255, and `it > -1` as 0. An allowed shape may have any bounds.
+
 **Needless entries cost nothing in a program,** so a policy can be put together from lists that overlap. An entry is needless when another entry of the same call covers it, and both are allowed or both are forbidden. The program is made from the rest, in the order given.
 - One shape covers another when, in each register, every value that fits the other fits it too. Descriptors 0 to 1023 cover descriptors 0 to 2. Names and signedness don't matter, and a register past the last field may hold anything.
 - For a ban, that includes the values outside a field's type. So a ban on a `u64` from 0x5400 to 0x54ff doesn't cover `Inject`, but one on a `u32` does.
@@ -112,8 +114,11 @@ Explanations and refusals go by every entry as it was given, so they may name a 
 
 | Problem | When |
 |-|-|
-| `:refused_shape(call, refusal)` | `generate` would refuse an entry's record, with that refusal. These come first, in the order given |
-| `:no_allowed_shape(call)` | The call has forbidden entries and no allowed one. These come lowest first. To let the rest through, allow a record with no fields |
+| `:refused_shape(call, refusal)` | `generate` would refuse an entry's record, with that refusal |
+| `:bound_outside_type(call, shape, fields)` | `generate` would accept a ban's record, but these fields have a bound that the integer type beneath them can't hold |
+| `:no_allowed_shape(call)` | The call has forbidden entries and no allowed one. To let the rest through, allow a record with no fields |
+
+The entries' problems come first, in the order given, and then the calls', lowest first.
 
 ## The machine
 The module `os/argrules/machine` defines it. A `Program` has a list of `instructions`, and `accepts(registers)` runs them from the first.
@@ -140,7 +145,7 @@ These are proved for every policy, once its records have been read, and for all 
 - A program leaves out the needless entries and no others, and is never longer for it. It checks the forbidden entries and then the allowed ones, each in the order given.
 - Repeating an entry at the end of a policy changes none of its programs.
 - A program has at most 37 instructions for each allowed entry, 73 for each forbidden one, and one more.
-- A policy is refused exactly when an entry's record is, or a call has only forbidden entries. The refusal has each such problem, and no other.
+- A policy is refused exactly when an entry's record is, a ban was found to have a bound outside its type, or a call has only forbidden entries. The refusal has each such problem, and no other. It names just the ban's fields that have such a bound, once each and in order.
 
 For the sample records in proved.stet, the proof goes all the way from the declaration to the answer, for all registers:
 - `Int` and `u64` fields with no range accept every value. A field of each narrower integer type, or a `Bool`, accepts just that type's values.
@@ -148,11 +153,13 @@ For the sample records in proved.stet, the proof goes all the way from the decla
 - In one more, a slice, a `Str` and a `read Int` are named as pointers. In a sample tuple, a `Str` is named by its position.
 - No name in these records' refusals is blank.
 - The ban `Inject` above fits just a request that's 0x5412 or isn't a `u32`. No policy with that ban lets a request whose low half is 0x5412 through that call. Other bans stop upper bits only if each field's width was read correctly, which is only tested.
+- A ban on a `u32` that's exactly 0 gets no policy if its type, or its record, also says that it's at least -1.
 
 The proofs trust Stet to report a `where` faithfully, and assume std's claims. They don't say how long a policy takes to build, or that it fits within Stet's limit on the work for a `const`.
 
 ## What's only tested
 - That other records are read correctly. For several, the filter is compared with whether Stet itself will build the record from the same arguments. The type beneath a ban's field is checked by comparing generated policies with a plain version.
+- That a ban around the edges of each integer type is either refused, or stops the words whose low bits are those of a banned value.
 - That a call with one allowed shape gets the same instructions as `generate` gives.
 - The order of a policy's problems, and that a repeated entry's problem is repeated.
 - Which other types count as pointers or aren't integers, and which spellings of a range are refused.

@@ -80,6 +80,23 @@ fn Declaration.rules_of(self, owner: Int?) -> List<Rule> {
   @rules.filter(rule => @owner_of(rule) == owner)
 }
 
+// Names the fields that have a bound which the integer type beneath them can't hold.
+internal fn Declaration.fields_with_stray_bounds(self) -> List<Text> {
+  claim result == @names_not_holding_bounds()
+  claim result.is_empty() == every at in 0..@fields.size { @holds_bounds_of(at) }
+
+  var names = List<Text>()
+  for at, field in @fields {
+    :range(_, base) = field.reading else continue
+    if field.rules.any(rule => has_stray_bound(rule, base))
+        or @rules_of(at).any(rule => has_stray_bound(rule, base)) {
+      names.push(field.name)
+    }
+  }
+
+  names
+}
+
 // Returns the position of the field that a rule bounds.
 fn Declaration.owner_of(self, rule: Rule) -> Int? {
   claim (result is not none) == @fields.any(field => rule.range?.part == field.name)
@@ -230,6 +247,21 @@ fn narrowed_by(take range: Range, rule: Rule) -> Range? {
   range
 }
 
+fn has_stray_bound(rule: Rule, base: Range) -> Bool {
+  claim result == not holds_bounds(base, rule)
+
+  declared = rule.range else return false
+  (declared.low is some(end) and is_stray(end, 1, base))
+    or (declared.high is some(end) and is_stray(end, -1, base))
+}
+
+// An open end counts as the value that's one step inward from it.
+fn is_stray(end: End, inward: i8, base: Range) -> Bool {
+  bound = bound_of(end) else return false
+  value = bound.checked_add(if end.is_open { inward } else { 0 }) else return true
+  not (base.low <= value <= base.high)
+}
+
 // `whole` is an Int, so a u64's bound of 2^63 or more only comes as decimal digits.
 fn bound_of(end: End) -> i128? {
   claim if end.whole is some(whole) { result is some(bound) and bound == whole }
@@ -260,13 +292,16 @@ internal spec fn Declaration.permits(self, registers: Registers) -> Bool {
     }
 }
 
+internal spec fn Declaration.names_not_holding_bounds(self) -> [Text] {
+  range_list(0, @fields.size).filter(at => not @holds_bounds_of(at)).map(at => @fields[at].name)
+}
+
 // Whether the integer type beneath a field holds each bound that its type or the record puts on it.
 internal spec fn Declaration.holds_bounds_of(self, at: Int) -> Bool {
   if @fields.get(at) is some(field) and field.reading is :range(_, base) {
-    (every rule in field.rules { holds_bounds(base, rule) })
-      and every rule in @rules {
-        if @owner_of(rule) == at { holds_bounds(base, rule) }
-      }
+    (every rule in field.rules { holds_bounds(base, rule) }) and every rule in @rules {
+      if @owner_of(rule) == at { holds_bounds(base, rule) }
+    }
   } else {
     true
   }

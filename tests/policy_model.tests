@@ -10,14 +10,26 @@ data Anything {}
 data Signed { a: Int where it >= -1, b: i32 where it == -1 }
 data Narrow { a: Mode, b: u16, c: Bool } where a <= 0
 data Wide { a: u64 where it >= 1 << 63, b: u32 where it <= 1 }
-data Empty { a: u8, b: u32 where it > 0xffff_ffff }
+data Empty { a: u8, b: u32 where 1 <= it <= 0 }
+data Beyond { a: u8, b: u32 where it > 0xffff_ffff }
 data Six { a: Size, b: i16, c: u8, d: Int, e: Int, f: u32 where it >= 1 }
 data Whole { a: Int, b: u64 }
 data Byte { a: u8 }
 data WideByte { a: Int where 0 <= it <= 255 }
 data Negative { a: Int where it < 0 }
 
-type Kind = anything | signed | narrow | wide | empty | six | whole | byte | wide_byte | negative
+type Kind =
+  | anything
+  | signed
+  | narrow
+  | wide
+  | empty
+  | beyond
+  | six
+  | whole
+  | byte
+  | wide_byte
+  | negative
 
 data Bounds { low: i128, high: i128 }
 data ModelField { name: Text, declared: Bounds, base: Bounds }
@@ -52,6 +64,10 @@ fn model_of(kind: Kind) -> ModelShape {
       field("b", unsigned(32), span(0, 1)),
     ])
     :empty => shape("Empty", [field("a", unsigned(8)), field("b", unsigned(32), span(1, 0))])
+    :beyond => shape("Beyond", [
+      field("a", unsigned(8)),
+      field("b", unsigned(32), span(1 << 32, 0xffff_ffff)),
+    ])
     :six => shape("Six", [
       field("a", signed(64), span(0, 1 << 56)),
       field("b", signed(16)),
@@ -79,6 +95,7 @@ fn entry_of(line: Line) -> Entry {
     :narrow => (allow<Narrow>(line.call), forbid<Narrow>(line.call))
     :wide => (allow<Wide>(line.call), forbid<Wide>(line.call))
     :empty => (allow<Empty>(line.call), forbid<Empty>(line.call))
+    :beyond => (allow<Beyond>(line.call), forbid<Beyond>(line.call))
     :six => (allow<Six>(line.call), forbid<Six>(line.call))
     :whole => (allow<Whole>(line.call), forbid<Whole>(line.call))
     :byte => (allow<Byte>(line.call), forbid<Byte>(line.call))
@@ -104,6 +121,36 @@ fn obstacles(line: Line, registers: Registers) -> List<Text> {
   }
 
   names
+}
+
+// The problem with a ban whose fields' types don't hold all of its bounds.
+fn problem_of(line: Line) -> policies.Problem? {
+  model = model_of(line.kind)
+  names = model.fields
+    .filter(each_field => {
+      not has(each_field.base, each_field.declared.low)
+        or not has(each_field.base, each_field.declared.high)
+    })
+    .map(each_field => each_field.name)
+  if not line.is_ban or names.is_empty() { return none }
+  :bound_outside_type(line.call, model.name, names)
+}
+
+fn only_banned(lines: [Line]) -> List<policies.Problem> {
+  [u32(0), 1]
+    .filter(call => {
+      lines.any(line => line.call == call) and lines.all(line => line.call != call or line.is_ban)
+    })
+    .map(call => policies.Problem.no_allowed_shape(call))
+}
+
+test "a policy is refused for just what the plain version finds" (lines: List<Line>) {
+  problems = lines.filter_map(problem_of) + only_banned(lines)
+  if problems.is_empty() {
+    _ = Policy(lines.map(entry_of))
+  } else {
+    expect Policy(lines.map(entry_of)) fails policies.Refusal { problems }
+  }
 }
 
 fn model_answer(lines: [Line], call: u32, registers: Registers) -> Text {
@@ -138,20 +185,12 @@ const telling_values: List<i128> = [
 ]
 
 test "a policy agrees with the plain version, in either order" (
-  lines: List<Line>,
+  drawn: List<Line>,
   rest: [Bool; 4],
 ) {
+  lines = drawn.filter(line => problem_of(line) is none)
+  if not only_banned(lines).is_empty() { return }
   entries = lines.map(entry_of)
-  only_banned = [u32(0), 1].filter(call => {
-    lines.any(line => line.call == call) and lines.all(line => line.call != call or line.is_ban)
-  })
-
-  if not only_banned.is_empty() {
-    problems: List<policies.Problem> = only_banned.map(call => :no_allowed_shape(call))
-    expect Policy(entries) fails policies.Refusal { problems }
-    return
-  }
-
   policy = Policy(entries)
   reversed = Policy(entries.reversed())
   var registers: Registers = [0; 6]
@@ -225,7 +264,8 @@ test "a program has just the entries that aren't needless, and a repeat doesn't 
   drawn: List<Line>,
   kind: Kind,
 ) {
-  lines = drawn + [Line { call: 0, is_ban: false, kind }, Line { call: 1, is_ban: false, kind }]
+  lines = drawn.filter(line => problem_of(line) is none)
+    + [Line { call: 0, is_ban: false, kind }, Line { call: 1, is_ban: false, kind }]
   policy = Policy(lines.map(entry_of))
   for call in [u32(0), 1] {
     instructions = policy.program(call).instructions
