@@ -124,3 +124,44 @@ test "a field is named once, in field order, and a repeated entry gets a line ea
     call 1: can't forbid Several: a has a bound outside its type; b has a bound outside its type
     """
 }
+
+type LooserFirst = u32 where it >= -1 and it == 0
+type LooserLast = u8 where it <= 5 and it <= 256
+type Chained = u32 where -1 <= it == 0
+type Reversed = u8 where (0x101 > it) and (it <= 5)
+type Open256 = u8 where it < 0b1_0000_0001 and it < 9
+type OpenMinus = i8 where it > -(0o202) and it >= 0
+type FarBelow = i32 where it >= -0x8000_0000_0000_0000 and it >= 0
+
+data Joined { value: u32 } where @value >= -1 and @value == 0
+data JoinedBySelf { value: u32 } where @value >= -1 and value == 0
+
+test "a bound counts beside a tighter one in the same condition" {
+  ban = each(
+    forbid<One<LooserFirst>>(0),
+    forbid<One<LooserLast>>(0),
+    forbid<One<Chained>>(0),
+    forbid<One<Reversed>>(0),
+    forbid<One<Open256>>(0),
+    forbid<One<OpenMinus>>(0),
+    forbid<One<FarBelow>>(0),
+    forbid<Joined>(0),
+    forbid<JoinedBySelf>(0),
+  )
+
+  expect refusal_of(entries_with(ban)).problems is [:bound_outside_type(0, _, ["value"])]
+}
+
+const page = 4096
+
+type Edges = u8 where it > -1 and it < 256 and 256 > it and -1 < it and it <= 5
+
+type Computed = u8
+  where it <= 256 - 1 and it <= (512) >> 2 and 300 - 100 >= it and it <= min(300, 9)
+
+type Chosen = u8 where it <= (if page > 300 and 300 < page and page > -1 { 9 } else { 7 })
+
+test "a number that isn't itself a bound beyond the type doesn't refuse a ban" {
+  ban = each(forbid<One<Edges>>(0), forbid<One<Computed>>(0), forbid<One<Chosen>>(0))
+  expect answer(Policy(entries_with(ban)), 0, [5]).starts_with("forbidden")
+}
