@@ -1,6 +1,7 @@
 # Notes
 
 ## Open questions
+- Should a ban be refused for a bound that can't be read? Stet reports only the tightest bound on each side of one condition. The package finds a looser one in the condition's text if it's a plain number, as in `it >= -1 and it == 0`, but not if it's a named constant or an expression, as in `it >= no_user and it == 0`. That ban is accepted today, even if `no_user` is -1, which falls short of rule 11. It stops just what it would without that bound. Refusing it would also refuse the same ban with a constant that fits.
 - Should an entry that nothing fits be needless beside any other? Shapes are compared register by register, so an empty range is covered in its own register, and the shape's other fields still have to be covered. If they aren't, the entry is kept, though it decides no call.
 
 ## Rules that must always hold

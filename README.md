@@ -93,6 +93,8 @@ That prints a line `call N:` for each listed call, lowest first, each followed b
 
 **A ban's bounds have to fit its fields' types,** or the policy is refused. The kernel reads -1 in a `u32` as 0xffff_ffff, which a ban from -1 to 0 wouldn't stop. So write the values as the type holds them, in two bans if need be. Every bound counts, on the field, its type or the record, even beside a tighter one or in a needless entry. `it < 256` counts as 255, and `it > -1` as 0. An allowed shape may have any bounds.
 
+One kind of bound goes unseen: a named constant or an expression that has a tighter bound on the same side of the same condition, as `no_user` has in `it >= no_user and it == 0`. Stet doesn't report its value. It makes no difference to what the ban stops.
+
 **Needless entries cost nothing in a program,** so a policy can be put together from lists that overlap. An entry is needless when another entry of the same call covers it, and both are allowed or both are forbidden. The program is made from the rest, in the order given.
 - One shape covers another when, in each register, every value that fits the other fits it too. Descriptors 0 to 1023 cover descriptors 0 to 2. Names and signedness don't matter, and a register past the last field may hold anything.
 - For a ban, that includes the values outside a field's type. So a ban on a `u64` from 0x5400 to 0x54ff doesn't cover `Inject`, but one on a `u32` does.
@@ -131,7 +133,7 @@ The module `os/argrules/machine` defines it. A `Program` has a list of `instruct
 A `Comparison` tests whether the `high` or `low` half of one of the six registers is `below` or `above` a 32-bit constant. With `signed_below` and `signed_above`, both are read as two's complement.
 
 ## What's proved
-The package first reads a record, to find each field's range, the integer type beneath it and the record's own rules. That reading is proved only for the sample records at the end of this section. From there on, these are proved for every record, and for all values of the registers:
+The package first reads a record, to find each field's range and bounds, the integer type beneath it and the record's own rules. That reading is proved only for the sample records at the end of this section. From there on, these are proved for every record, and for all values of the registers:
 - The filter accepts a call exactly when each register is within its field's range, signed or unsigned, and meets every one of the record's own rules.
 - Applying a list of rules to a range removes just the values that their bounds, open or closed, rule out. If one of them isn't a range, the field is refused for the first such rule.
 - Each of the record's own rules goes to the one field that it names, or else refuses the record.
@@ -159,6 +161,7 @@ The proofs trust Stet to report a `where` faithfully, and assume std's claims. T
 
 ## What's only tested
 - That other records are read correctly. For several, the filter is compared with whether Stet itself will build the record from the same arguments. The type beneath a ban's field is checked by comparing generated policies with a plain version.
+- That a plain number beside a tighter bound in the same condition is found.
 - That a ban around the edges of each integer type is either refused, or stops the words whose low bits are those of a banned value.
 - That a call with one allowed shape gets the same instructions as `generate` gives.
 - The order of a policy's problems, and that a repeated entry's problem is repeated.

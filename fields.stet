@@ -1,6 +1,7 @@
 // Walks a record type, and finds the range that each field declares.
 
 import type_parts { End, Optional, Read, Rule, Slice }
+import ./conditions { plain_bounds }
 import ./machine { Registers, register_count }
 import ./ranges { Range, value_of }
 
@@ -253,6 +254,7 @@ fn has_stray_bound(rule: Rule, base: Range) -> Bool {
   declared = rule.range else return false
   (declared.low is some(end) and is_stray(end, 1, base))
     or (declared.high is some(end) and is_stray(end, -1, base))
+    or plain_bounds(rule).any(bound => not (base.low <= bound <= base.high))
 }
 
 // An open end counts as the value that's one step inward from it.
@@ -312,9 +314,10 @@ spec fn holds_bounds(base: Range, rule: Rule) -> Bool {
   (if rule.range?.low is some(end) and bound_of(end) is some(low) {
     base.has(if end.is_open { low + 1 } else { low })
   })
-    and if rule.range?.high is some(end) and bound_of(end) is some(high) {
+    and (if rule.range?.high is some(end) and bound_of(end) is some(high) {
       base.has(if end.is_open { high - 1 } else { high })
-    }
+    })
+    and every bound in plain_bounds(rule) { base.has(bound) }
 }
 
 // What a reading becomes under some rules. A refusal stands. A range keeps its base and just the
