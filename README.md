@@ -122,6 +122,17 @@ Explanations and refusals go by every entry as it was given, so they may name a 
 
 The entries' problems come first, in the order given, and then the calls', lowest first.
 
+### Very large policies
+Stet stops the build if one `const` "takes more than a billion steps". A policy runs out at roughly these sizes:
+
+| A call's shapes differ in | Different shapes for one call | Entries in all, with 50 to 200 for each call |
+|-|-|-|
+| One field | 100,000 | 170,000 |
+| Two fields | 15,000 | 100,000 |
+| All six, with ranges that overlap | 8,000 | 50,000 |
+
+Past that, call `Policy(entries)` when the program runs, where there's no such limit, and have a test call it too, so that a refusal is found early. Or split the calls among several constants, since each has its own billion steps. Keep all of a call's entries in one, as a ban only applies within its own policy.
+
 ## The machine
 The module `os/argrules/machine` defines it. A `Program` has a list of `instructions`, and `accepts(registers)` runs them from the first.
 
@@ -168,5 +179,6 @@ The proofs trust Stet to report a `where` faithfully, and assume std's claims. T
 - Which other types count as pointers or aren't integers, and which spellings of a range are refused.
 - That a bound which isn't a decimal integer, or doesn't fit in an `i128`, is refused.
 - That a record with a claim, a refinement of a whole record, another module's private distinct type, a user's own reading for a type, a call number that isn't a `u32` and a record's or a policy's refusal in a `const` don't compile. That's test/misuse.sh, which `stet test --scripts` runs.
-- That a policy of 80,000 entries can be built, run, explained and printed. That's test/large_policy.stet. In policies.tests, one call has 20,000 different entries, and one in a constant has 3,000. Those differ in just one field. If they differ in two, 2,500 can be too many for a constant.
+- That a policy of 80,000 entries can be built, run, explained and printed. That's test/large_policy.stet. In policies.tests, one call has 20,000 different entries, and one in a constant has 3,000. Those differ in just one field.
+- That a constant can hold 2,500 shapes for one call that differ in two fields, 80,000 entries that differ in one, or 60,000 that differ in up to four. That's the scripts test/constant_*.sh. The sizes at which one runs out were measured by hand.
 - The listings, and the wording of refusals and explanations.

@@ -2,7 +2,7 @@
 
 part proofs/needless
 
-import ./machine { Registers }
+import ./machine { Registers, register_count }
 import ./regions { Region }
 import ./shapes { Effect, Shape, parts_for }
 
@@ -55,71 +55,122 @@ fn first_of_each(regions: [Region]) -> List<Int> {
     any first in result { 0 <= first <= at and regions[first] == regions[at] }
   }
 
-  var seen = Set<Region>(), firsts = List<Int>()
+  var seen = Map<Int, List<Region>>(), firsts = List<Int>()
   for at, region in regions {
-    invariant every each_region: Region { seen.has(each_region) == regions[..at].has(each_region) }
+    invariant every each_region: Region {
+      (seen.get(digest_of(each_region)) is some(alike) and alike.has(each_region))
+        == regions[..at].has(each_region)
+    }
+
     invariant firsts == range_list(0, at).filter(done => is_first(regions, done))
     invariant every done in 0..at {
       any first in firsts { 0 <= first <= done and regions[first] == regions[done] }
     }
 
-    if seen.add(region) { firsts.push(at) }
+    edit alike = seen.get_or_insert(digest_of(region), [])
+    if not alike.has(region) {
+      alike.push(region)
+      firsts.push(at)
+    }
   }
 
   firsts
 }
 
-// The positions of some similar regions, and an outline that covers them all. One comparison with
-// the outline usually rules out the whole group. Comparing every pair instead would take more steps
-// than a constant is allowed, once a call has a few thousand different shapes.
-data Group { members: List<Int>, outline: Region }
+// A constant takes thousands of steps to hash a whole region, and far fewer to hash this.
+fn digest_of(region: Region) -> Int {
+  var digest = 0
+  for register in 0..register_count { digest = digest *% 1_000_003 +% region.rank(register) }
+  digest
+}
 
-// This is about the square root of a few thousand. It only affects the speed.
-const group_size = 64
+// Comparing every pair of regions would take more steps than a constant is allowed. So similar ones
+// are put side by side, and each ends a group of 1, 2, 4 or more, as in a Fenwick tree. The group
+// begins at `start` in that order, and `last` is the position of the region that ends it. Its
+// outline covers all of its regions, so one comparison can rule them all out.
+data Group { start: Size, last: Int, outline: Region }
 
 fn groups_of(regions: [Region], positions: [Int]) -> List<Group> {
   proved require every at in positions { 0 <= at < regions.size }
 
-  claim every group in result { group.is_outlined(regions) }
+  claim are_outlined(result, regions)
   claim every at in positions {
-    any group in result { group.members.has(at) }
+    any group in result { group.last == at }
   }
 
-  sorted = positions.sorted_by(at => regions[at])
-  var groups = List<Group>(), start = 0
-  while start < sorted.size {
-    invariant every done in 0..start {
-      any group in groups { group.members.has(sorted[done]) }
+  order = similar_together(regions, positions)
+  var groups = List<Group>()
+  for done, last in order {
+    invariant groups.size == done and are_outlined(groups, regions)
+    invariant every at in 0..done { groups[at].last == order[at] }
+
+    var start = done, outline = regions[last]
+
+    // It takes in the group before it for as long as the two are of one size.
+    while start > 0 and start - groups[start - 1].start == done + 1 - start {
+      invariant 0 <= start <= done and outline.includes(regions[last])
+      invariant every at in start..done { outline.includes(regions[groups[at].last]) }
+      decreases start
+
+      outline.widen(groups[start - 1].outline)
+      start = groups[start - 1].start
     }
 
-    end = min(start + group_size, sorted.size)
-    groups.push(Group(regions, sorted[start..end]))
-    start = end
+    groups.push(Group { start, last, outline })
   }
 
   groups
 }
 
-fn Group.new(regions: [Region], members: [Int]) -> Group {
-  proved require members.size > 0, every at in members { 0 <= at < regions.size }
+// Sorts the positions by one register, then each quarter of them by the next, and so on, as in a
+// k-d tree. So a small group's regions are alike in every register, whichever tells them apart.
+fn similar_together(regions: [Region], positions: [Int]) -> List<Int> {
+  proved require every at in positions { 0 <= at < regions.size }
 
-  claim result.members == members and result.is_outlined(regions)
+  claim is_permutation(result, positions)
 
-  var outline = regions[members[0]]
-  for at in members[1..] { outline.widen(regions[at]) }
-  Group { members, outline }
+  var order = copy positions
+  axes = List
+    .filled_by(register_count, register => regions.map(region => region.rank(register)))
+    .filter(ranks => ranks.any(rank => rank != ranks[0]))
+  if axes.is_empty() { return order }
+
+  var size = 1, turn = 0
+  while size < order.size { size *= 2 }
+  while size > 2 {
+    for start in 0..order.size by size {
+      order[start..min(start + size, order.size)].sort_by_int(at => axes[turn][at])
+    }
+
+    size /= 4
+    turn = (turn + 1) % axes.size
+  }
+
+  order
 }
 
 fn is_displaced(regions: [Region], groups: [Group], at: Int) -> Bool {
-  proved require 0 <= at < regions.size, every group in groups { group.is_outlined(regions) }
+  proved require 0 <= at < regions.size, are_outlined(groups, regions)
 
-  claim result == any group in groups {
-    any other in group.members { outranks(regions, other, at) }
+  claim result == any group in groups { outranks(regions, group.last, at) }
+
+  var end = groups.size
+  while end > 0 {
+    invariant 0 <= end <= groups.size
+    invariant every done in end..groups.size { not outranks(regions, groups[done].last, at) }
+    decreases end
+
+    group = groups[end - 1]
+    if not group.outline.covers(regions[at]) {
+      end = group.start
+    } else if displaces(regions, group.last, at) {
+      return true
+    } else {
+      end -= 1
+    }
   }
 
-  groups.any(group => {
-    group.outline.covers(regions[at]) and group.members.any(other => displaces(regions, other, at))
-  })
+  false
 }
 
 // Whether one region makes another needless. Of those that cover each other, the first is kept.
@@ -128,7 +179,9 @@ fn displaces(regions: [Region], one: Int, other: Int) -> Bool {
 
   claim result == outranks(regions, one, other)
 
-  regions[one].covers(regions[other]) and (one < other or not regions[other].covers(regions[one]))
+  one != other
+    and regions[one].covers(regions[other])
+    and (one < other or not regions[other].covers(regions[one]))
 }
 
 internal spec fn without_needless(shapes: [Shape], effect: Effect) -> [Shape] {
@@ -161,6 +214,9 @@ spec fn is_first(regions: [Region], at: Int) -> Bool {
   0 <= at < regions.size and not regions[..at].has(regions[at])
 }
 
-spec fn Group.is_outlined(self, regions: [Region]) -> Bool {
-  every at in @members { 0 <= at < regions.size and @outline.includes(regions[at]) }
+spec fn are_outlined(groups: [Group], regions: [Region]) -> Bool {
+  (every group in groups { 0 <= group.last < regions.size }) and every at, group in groups {
+    group.start <= at
+      and every member in group.start..=at { group.outline.includes(regions[groups[member].last]) }
+  }
 }

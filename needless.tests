@@ -22,7 +22,7 @@ test "grouping finds the same shapes as comparing every pair" {
   effect = each(Effect.all)
   base_count = each(1, bases.size)
   field_count = each(1..=3)
-  shapes = List.filled_by(5 * group_size + 1, at => {
+  shapes = List.filled_by(321, at => {
     Shape {
       name: "{at}",
       slots: List.filled_by(field_count, _ => random_slot(edit rng, base_count)),

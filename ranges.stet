@@ -9,8 +9,6 @@ import ./machine {
 internal data Range { is_signed: Bool, low: i128, high: i128 }
   where low >= smallest(is_signed), high <= largest(is_signed)
 
-pub Range is Ordered
-
 fn smallest(is_signed: Bool) -> i128 {
   if is_signed { Int.min_value() } else { 0 }
 }

@@ -12,10 +12,6 @@ const every_word = Words { base: whole_register, range: whole_register }
 
 internal type Region { registers: [Words; register_count] }
 
-// The order only serves to put similar regions near each other.
-Words is Ordered
-pub Region is Ordered
-
 internal fn Region.new(shape: Shape, effect: Effect) -> Region {
   claim result.is_region_of(shape, effect)
 
@@ -49,13 +45,28 @@ fn Words.covers(self, other: Words) -> Bool {
     if other.admits(word) { @admits(word) }
   }
 
-  if self == other { return true }
-  for edge in [other.range.low, other.base.high + 1, @range.high + 1, @base.low] {
+  // This settles most pairs that cover, in far fewer steps.
+  if @range.low <= other.range.low
+      and other.range.high <= @range.high
+      and other.base.low <= @base.low
+      and @base.high <= other.base.high {
+    return true
+  }
+
+  for edge in [other.range.low, @range.high + 1, other.base.high + 1, @base.low] {
     word = u64.wrap(edge)
     if other.contains(word) and not @contains(word) { return false }
   }
 
   true
+}
+
+// A number that's close for regions that are similar in this register. It only affects the speed.
+internal fn Region.rank(self, register: Register) -> Int {
+  range = @registers[register].range
+
+  // A plain sum would be the same for all the ranges around one middle.
+  Int.wrap(range.low) +% 2 *% Int.wrap(range.high)
 }
 
 // Makes this cover `other` too. It may then cover words that neither did.
@@ -72,10 +83,17 @@ fn Words.widened(self, other: Words) -> Words {
     if @admits(word) or other.admits(word) { result.admits(word) }
   }
 
-  if @base != other.base or @range.is_signed != other.range.is_signed { return every_word }
+  if self == other { return self }
   low = min(@range.low, other.range.low)
   high = max(@range.high, other.range.high)
-  Words { base: @base, range: Range { is_signed: @range.is_signed, low, high } }
+  if low < 0 and high > Int.max_value() { return every_word }
+  base = Range {
+    ..@base,
+    low: max(@base.low, other.base.low),
+    high: min(@base.high, other.base.high),
+  }
+
+  Words { base, range: Range { is_signed: low < 0, low, high } }
 }
 
 fn Words.contains(self, word: u64) -> Bool {
