@@ -1,0 +1,32 @@
+#!/bin/sh
+# Follows README.md's advice in a user's programs.
+set -eu
+
+mkdir -p tmp
+folder=$(mktemp -d tmp/readme.XXXXXX)
+trap 'rm -r "$folder"' EXIT
+
+# Takes a title. The program on standard input has to build, and its `expect` lines have to pass.
+works() {
+  cat > "$folder/advice.stet"
+  if ! { stet build "$folder/advice.stet" -o "$folder/advice" && stet test "$folder/advice.stet"; } \
+    > "$folder/report" 2>&1; then
+    echo "$1: it doesn't work"
+    cat "$folder/report"
+    exit 1
+  fi
+}
+
+# Prints each piece of code in the second column of the table rows on standard input.
+replacements() { cut -d '|' -f 3 | grep -o '`[^`]*`' | tr -d '`'; }
+
+# The row's last replacement is the one for a ban.
+works "a ban on a true boolean" <<END
+import argrules/policies { Policy, allow, forbid }
+data Anything {}
+data On { flag: $(grep -F '| `Bool where it == true` |' README.md | replacements | tail -n 1) }
+const policy = Policy([allow<Anything>(1), forbid<On>(1)])
+expect "{policy.explain(1, [each(1, 2, 3, 255, 256), 0, 0, 0, 0, 0])}" == "forbidden by On"
+expect "{policy.explain(1, [0; 6])}" == "allowed by Anything"
+fn main() {}
+END
