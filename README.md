@@ -58,7 +58,7 @@ Stet only reports a rule as a range if it compares the value itself with known i
 | `it < u64.max_value()`, or any bound or constant that calls another function | `it < 0xffff_ffff_ffff_ffff` |
 | `'a' <= it <= 'z'`, or a bound with `~` or a wrapping operator | The numbers, as in `97 <= it <= 122` |
 | `Lim<9>`, with `type Lim<n> = Int where 0 <= it < n`, or any bound that's a parameter of the type or the record | `Int where 0 <= it < 9`, or a `const` for the 9 |
-| `Bool where it == true` | `u8 where it == 1` |
+| `Bool where it == true` | `u8 where it == 1` to allow it. A ban needs at least 1, `u8 where it >= 1`, since a kernel may take 2 to 255 as true |
 | `it > 0x7fff_ffff_ffff_ffff`, however that number is written | `it >= 0x8000_0000_0000_0000` |
 | `it < -0x8000_0000_0000_0000`, which no value meets | Another empty range, such as `1 <= it <= 0` |
 | `it < a and it < b`, or any two bounds on the same side, where `a` or `b` is 2^63 or more | Just the tighter bound |

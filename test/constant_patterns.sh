@@ -1,6 +1,6 @@
 #!/bin/sh
-# A constant has to hold 60,000 entries whose shapes differ in these ways, since comparing them is what
-# uses up its steps. Except in the last case, no entry is needless.
+# A constant has to hold 60,000 entries whose shapes differ in these ways, since comparing them is
+# what uses up its steps. Except in the last case, no entry is needless.
 . test/lib/constants.sh
 
 # Each field is wider than some shapes', and narrower than the rest's.
