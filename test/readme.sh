@@ -30,3 +30,23 @@ expect "{policy.explain(1, [each(1, 2, 3, 255, 256), 0, 0, 0, 0, 0])}" == "forbi
 expect "{policy.explain(1, [0; 6])}" == "allowed by Anything"
 fn main() {}
 END
+
+# Prints the nth example, as a program that's inside this package.
+example() {
+  awk -v n="$1" '/^```stet/ { seen++; on = seen == n; next } /^```/ { on = 0 } on' README.md \
+    | sed 's|^import os/|import |'
+}
+
+for n in $(seq "$(grep -c '^```stet' README.md)"); do example "$n" | works "example $n"; done
+
+works "a ban for every descriptor" <<END
+import argrules/policies { Policy, allow, forbid }
+data Anything {}
+$(grep '^data EveryFd ' README.md)
+const policy = Policy([allow<Anything>(16), forbid<EveryFd>(16)])
+test "no descriptor gets the request through" (fd: u64) {
+  expect not policy.program(16).accepts([each(fd, 3, 1024, 0x1_0000_0003), 0x5412, 0, 0, 0, 0])
+  expect policy.program(16).accepts([fd, 0x5413, 0, 0, 0, 0])
+}
+fn main() {}
+END

@@ -83,6 +83,17 @@ test "a ban holds whatever is in the upper bits, and whichever entry comes first
   expect answer(policy, 16, [0, 0x1_0000_5413]) == "forbidden by Inject"
 }
 
+data NamedInject { fd: Descriptor, request: u32 where it == 0x5412 }
+
+test "a named type brings its own range and width to a ban, and a plain one covers every value" {
+  named = Policy([allow<Anything>(16), forbid<NamedInject>(16)])
+  expect answer(named, 16, [3, 0x5412]) == "forbidden by NamedInject"
+  expect answer(named, 16, [each(1024, 0x1_0000_0003), 0x5412]) == "allowed by Anything"
+
+  plain = Policy([allow<Anything>(16), forbid<Inject>(16)])
+  expect answer(plain, 16, [each(3, 1024, 0x1_0000_0003), 0x5412]) == "forbidden by Inject"
+}
+
 data Kill { pid: Int where it >= 0 }
 data Many { pid: Int where it <= 0 }
 data Low { pid: Int where -1 <= it <= 1 }
