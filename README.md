@@ -91,6 +91,28 @@ That prints a line `call N:` for each listed call, lowest first, each followed b
 - Arguments fit an **allowed** shape when that record's own filter accepts them. A call with one allowed shape and nothing else gets that very filter.
 - They fit a **forbidden** shape when each field's register is either within the field's range or outside the integer or `Bool` type beneath it. The kernel ignores the upper bits of a narrow argument, so `Inject` also stops a request of 0x1_0000_5412, and any other that isn't a `u32`. **Give a ban's fields the widths that the kernel reads,** since one on an `Int` or a `u64` covers just its range.
 
+**A named type brings its own range and width to a ban,** so reusing one from an allowed shape weakens the ban. To ban a request for every descriptor, give that field a plain integer type with no range:
+
+```stet
+import os/argrules/policies { Policy, allow, forbid }
+
+type Descriptor = Int where 0 <= it <= 1023
+
+data Anything {}
+data SomeFds { fd: Descriptor, request: u32 where it == 0x5412 }
+data EveryFd { fd: i32, request: u32 where it == 0x5412 }
+
+const leaky = Policy([allow<Anything>(16), forbid<SomeFds>(16)])
+const sandbox = Policy([allow<Anything>(16), forbid<EveryFd>(16)])
+
+expect leaky.program(16).accepts([1024, 0x5412, 0, 0, 0, 0])
+expect leaky.program(16).accepts([0x1_0000_0003, 0x5412, 0, 0, 0, 0])  // The kernel reads 3.
+expect not sandbox.program(16).accepts([1024, 0x5412, 0, 0, 0, 0])
+expect not sandbox.program(16).accepts([0x1_0000_0003, 0x5412, 0, 0, 0, 0])
+
+fn main() { Console.print("{sandbox}") }
+```
+
 **A ban's bounds have to fit its fields' types,** or the policy is refused. The kernel reads -1 in a `u32` as 0xffff_ffff, which a ban from -1 to 0 wouldn't stop. So write the values as the type holds them, in two bans if need be. Every bound counts, on the field, its type or the record, even beside a tighter one or in a needless entry. `it < 256` counts as 255, and `it > -1` as 0. An allowed shape may have any bounds.
 
 One kind of bound goes unseen: a named constant or an expression that has a tighter bound on the same side of the same condition, as `no_user` has in `it >= no_user and it == 0`. Stet doesn't report its value. It makes no difference to what the ban stops.
