@@ -50,3 +50,14 @@ test "no descriptor gets the request through" (fd: u64) {
 }
 fn main() {}
 END
+
+# Each condition that the table of spellings says to write has to give a filter.
+sed -n '/^| Instead of /,/^$/p' README.md | replacements | grep 'it [<=>]' | while read -r advice; do
+  case $advice in *where*) field=$advice ;; *) field="u64 where $advice" ;; esac
+  works "$advice" <<END
+import argrules
+data Call { value: $field }
+const filter = argrules.generate<Call>()
+fn main() { Console.print("{filter}") }
+END
+done
