@@ -2,7 +2,6 @@
 
 ## Open questions
 - Should a ban be refused for a bound that can't be read? Stet reports only the tightest bound on each side of one condition. The package finds a looser one in the condition's text if it's a plain number, as in `it >= -1 and it == 0`, but not if it's a named constant or an expression, as in `it >= no_user and it == 0`. That ban is accepted today, even if `no_user` is -1, which falls short of rule 11. It stops just what it would without that bound. Refusing it would also refuse the same ban with a constant that fits.
-- Should an entry that nothing fits be needless beside any other? Shapes are compared register by register, so an empty range is covered in its own register, and the shape's other fields still have to be covered. If they aren't, the entry is kept, though it decides no call.
 
 ## Rules that must always hold
 1. A filter lets a call through exactly when every argument is within its field's range, whether the field is signed or unsigned.
@@ -23,9 +22,12 @@
 ## Other rules
 - A true range may be refused for its spelling, so long as README.md says what to write.
 - A record with private fields needn't compile.
-- A range that holds no value isn't refused. Its filter rejects every call. In a forbidden shape, that field fits only the values outside its type.
+- A range that holds no value stops a user's build, with Stet's own `never-holds`. Where Stet skips that check, as in a test, its filter rejects every call. In a forbidden shape whose bounds fit their types, that field fits only the values outside its type.
+- An entry that nothing fits is compared register by register, like any other. It's kept unless its other fields are covered too.
 - A bound is outside its type if it's beyond either end, so a ban on a `u8` above 255 is refused.
 - A refusal lists the fields in their order, with one reason for each, and then the record's own rules that aren't ranges.
+- Two shapes may have the same name in an explanation.
+- A ban on an `i32` stops a negative value that isn't sign-extended, since that's outside its type.
 - A refusal or an explanation calls a tuple "a tuple", and names its fields by position, from "0".
 - An entry that's repeated is repeated in a policy's refusal, and in "no shape fits".
 - An allowed entry whose shape is refused still counts as its call's allowed entry, so that call isn't also said to have no allowed shape.

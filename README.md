@@ -38,6 +38,8 @@ A field is an `Int`, a `u64`, a narrower integer or a `Bool`, or a refined or di
 
 A range is a `where` that compares the value with constants, by `<`, `<=`, `==`, `>=` or `>`. It can be on the field, on the field's type or on the record, and all of those apply.
 
+Don't write a range that no value meets, such as `1 <= it <= 0` or `u32 where it == -1`. Stet itself stops `stet check` and `stet build` with `never-holds`. Only commands that skip that check, such as `stet run`, `stet test` and `stet build --dev`, get as far as the package. There the record's filter rejects every call, though `it < -0x8000_0000_0000_0000` is refused as not a range. To reject a call, leave it out of the policy.
+
 ## Refusals
 `generate` fails with a `Refusal`, which prints as a message and lists all of the record's `problems`. In a `const`, that stops the build.
 
@@ -60,7 +62,6 @@ Stet only reports a rule as a range if it compares the value itself with known i
 | `Lim<9>`, with `type Lim<n> = Int where 0 <= it < n`, or any bound that's a parameter of the type or the record | `Int where 0 <= it < 9`, or a `const` for the 9 |
 | `Bool where it == true` | `u8 where it == 1` to allow it. A ban needs at least 1, `u8 where it >= 1`, since a kernel may take 2 to 255 as true |
 | `it > 0x7fff_ffff_ffff_ffff`, however that number is written | `it >= 0x8000_0000_0000_0000` |
-| `it < -0x8000_0000_0000_0000`, which no value meets | Another empty range, such as `1 <= it <= 0` |
 | `it < a and it < b`, or any two bounds on the same side, where `a` or `b` is 2^63 or more | Just the tighter bound |
 | `where a < 3 and b < 9` on a record | `where a < 3, b < 9` |
 
@@ -200,7 +201,8 @@ The proofs trust Stet to report a `where` faithfully, and assume std's claims. T
 - The order of a policy's problems, and that a repeated entry's problem is repeated.
 - Which other types count as pointers or aren't integers, and which spellings of a range are refused.
 - That a bound which isn't a decimal integer, or doesn't fit in an `i128`, is refused.
-- That a record with a claim, a refinement of a whole record, another module's private distinct type, a user's own reading for a type, a call number that isn't a `u32` and a record's or a policy's refusal in a `const` don't compile. That's test/misuse.sh, which `stet test --scripts` runs.
+- That a record with a claim, a refinement of a whole record, another module's private distinct type, a user's own reading for a type, a call number that isn't a `u32`, a range that no value meets and a record's or a policy's refusal in a `const` don't compile. That's test/misuse.sh, which `stet test --scripts` runs.
 - That a policy of 80,000 entries can be built, run, explained and printed. That's test/large_policy.stet. In policies.tests, one call has 20,000 different entries, and one in a constant has 3,000. Those differ in just one field.
 - That a constant can hold 2,500 shapes for one call that differ in two fields, 80,000 entries that differ in one, or 60,000 that differ in up to four. That's the scripts test/constant_*.sh. The sizes at which one runs out were measured by hand.
+- The examples and the replacements for ranges on this page. That's test/readme.sh.
 - The listings, and the wording of refusals and explanations.

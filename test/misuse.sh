@@ -65,6 +65,10 @@ import ./other
 type Call = other.Close
 END
 
+is_refused "a range that no value meets" "never-holds" <<'END'
+data Call { mode: u8 where 1 <= it <= 0 }
+END
+
 is_refused "a refusal in a constant" "can't filter Call: buffer is a pointer" <<'END'
 data Call { buffer: [u8] }
 const filter = argrules.generate<Call>()
