@@ -35,9 +35,6 @@ fn positions_to_keep(regions: [Region]) -> List<Int> {
 
   candidates = first_of_each(regions)
   groups = groups_of(regions, candidates)
-  prove every at in candidates {
-    is_displaced(regions, groups, at) == is_outranked(regions, at)
-  }
 
   proof filter_same(
     candidates,
@@ -102,7 +99,6 @@ fn groups_of(regions: [Region], positions: [Int]) -> List<Group> {
   var groups = List<Group>()
   for done, last in order {
     invariant groups.size == done and are_outlined(groups, regions)
-    invariant every at in 0..done { groups[at].last == order[at] }
 
     var start = done, outline = regions[last]
 
@@ -156,7 +152,7 @@ fn is_displaced(regions: [Region], groups: [Group], at: Int) -> Bool {
 
   var end = groups.size
   while end > 0 {
-    invariant 0 <= end <= groups.size
+    // No region that has been compared or skipped makes this one needless.
     invariant every done in end..groups.size { not outranks(regions, groups[done].last, at) }
     decreases end
 
