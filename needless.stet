@@ -42,7 +42,11 @@ fn positions_to_keep(regions: [Region]) -> List<Int> {
     at => not is_outranked(regions, at),
   )
   proof only_firsts_are_kept(regions, regions.size)
-  candidates.filter(at => not is_displaced(regions, groups, at))
+  kept = candidates.filter(at => not is_displaced(regions, groups, at))
+
+  // Without this, the proof is found here but not in a user's project under `must not panic`.
+  prove kept == candidates.filter(at => not is_outranked(regions, at))
+  kept
 }
 
 // Returns the positions of the regions that don't repeat an earlier one.
@@ -82,10 +86,9 @@ fn digest_of(region: Region) -> Int {
 }
 
 // Comparing every pair of regions would take more steps than a constant is allowed. So similar ones
-// are put side by side, and each ends a group of 1, 2, 4 or more, as in a Fenwick tree. The group
-// begins at `start` in that order, and `last` is the position of the region that ends it. Its
-// outline covers all of its regions, so one comparison can rule them all out.
-data Group { start: Size, last: Int, outline: Region }
+// are put side by side, and each ends a group of 1, 2, 4 or more, as in a Fenwick tree. `last` is
+// that region's position. The outline covers the whole group, so one comparison can rule it out.
+data Group { size: Size where it >= 1, last: Int, outline: Region }
 
 fn groups_of(regions: [Region], positions: [Int]) -> List<Group> {
   proved require every at in positions { 0 <= at < regions.size }
@@ -100,19 +103,19 @@ fn groups_of(regions: [Region], positions: [Int]) -> List<Group> {
   for done, last in order {
     invariant groups.size == done and are_outlined(groups, regions)
 
-    var start = done, outline = regions[last]
+    var size = 1, outline = regions[last]
 
     // It takes in the group before it for as long as the two are of one size.
-    while start > 0 and start - groups[start - 1].start == done + 1 - start {
-      invariant 0 <= start <= done and outline.includes(regions[last])
-      invariant every at in start..done { outline.includes(regions[groups[at].last]) }
-      decreases start
+    while size <= done and groups[done - size].size == size {
+      invariant 1 <= size <= done + 1 and outline.includes(regions[last])
+      invariant every at in done + 1 - size..done { outline.includes(regions[groups[at].last]) }
+      decreases done - size
 
-      outline.widen(groups[start - 1].outline)
-      start = groups[start - 1].start
+      outline.widen(groups[done - size].outline)
+      size *= 2
     }
 
-    groups.push(Group { start, last, outline })
+    groups.push(Group { size, last, outline })
   }
 
   groups
@@ -158,7 +161,7 @@ fn is_displaced(regions: [Region], groups: [Group], at: Int) -> Bool {
 
     group = groups[end - 1]
     if not group.outline.covers(regions[at]) {
-      end = group.start
+      end -= group.size
     } else if displaces(regions, group.last, at) {
       return true
     } else {
@@ -212,7 +215,8 @@ spec fn is_first(regions: [Region], at: Int) -> Bool {
 
 spec fn are_outlined(groups: [Group], regions: [Region]) -> Bool {
   (every group in groups { 0 <= group.last < regions.size }) and every at, group in groups {
-    group.start <= at
-      and every member in group.start..=at { group.outline.includes(regions[groups[member].last]) }
+    group.size <= at + 1 and every member in at + 1 - group.size..=at {
+      group.outline.includes(regions[groups[member].last])
+    }
   }
 }
