@@ -1,13 +1,12 @@
 import random
 import ./ranges { Range }
+import ./sample_ranges { any_i8, any_int, any_u64, any_u8 }
 import ./shapes { Slot }
 
-const bases = [
-  Range { is_signed: true, low: Int.min_value(), high: Int.max_value() },
-  Range { is_signed: false, low: 0, high: u64.max_value() },
-  Range { is_signed: true, low: -0x80, high: 0x7f },
-  Range { is_signed: false, low: 0, high: 0xff },
-]
+const bases = [any_int, any_u64, any_i8, any_u8]
+
+// Any number in the hundreds gives groups of many sizes, and several rounds of sorting.
+const shape_count = 400
 
 // The range is short, and may be empty.
 fn random_slot(edit rng: random.Rng, base_count: Int) -> Slot {
@@ -22,7 +21,7 @@ test "grouping finds the same shapes as comparing every pair" {
   effect = each(Effect.all)
   base_count = each(1, bases.size)
   field_count = each(1..=3)
-  shapes = List.filled_by(321, at => {
+  shapes = List.filled_by(shape_count, at => {
     Shape {
       name: "{at}",
       slots: List.filled_by(field_count, _ => random_slot(edit rng, base_count)),

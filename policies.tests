@@ -3,9 +3,8 @@
 import type_parts { End, Rule }
 import ./fields { DeclaredField }
 import ./ranges { Range }
+import ./sample_ranges { any_u32 }
 import ./shapes { Slot }
-
-const any_u32 = Range { is_signed: false, low: 0, high: 0xffff_ffff }
 
 fn request_between(low: Int, high: Int, effect: Effect) -> Entry {
   slot = Slot { name: "request", range: Range { is_signed: false, low, high }, base: any_u32 }

@@ -1,6 +1,4 @@
-fn signed(low: Int, high: Int) -> Range { Range { is_signed: true, low, high } }
-
-fn unsigned(low: u64, high: u64) -> Range { Range { is_signed: false, low, high } }
+import ./sample_ranges { any_i8, any_int, any_u32, any_u64, signed, unsigned }
 
 // The plain version, which compares whole registers.
 fn is_within(range: Range, word: u64) -> Bool {
@@ -52,7 +50,7 @@ test "each register is held to its own range" (bounds: [(Bool, u64, u64); 6], wo
 }
 
 test "a whole register's range needs no comparison" {
-  program = translate([signed(Int.min_value(), Int.max_value()), unsigned(0, u64.max_value())])
+  program = translate([any_int, any_u64])
   expect program.instructions == [:accept, :reject]
 }
 
@@ -102,15 +100,7 @@ test "a bound far outside the register leaves every value or none" (word: u64) {
 }
 
 test "a ban's field is exact at every edge of its range and of the type beneath it" {
-  base = each(
-    unsigned(0, 1),
-    unsigned(0, 0xffff_ffff),
-    signed(-0x80, 0x7f),
-    signed(-0x8000_0000, 0x7fff_ffff),
-    unsigned(0, u64.max_value()),
-    signed(Int.min_value(), Int.max_value()),
-  )
-
+  base = each(unsigned(0, 1), any_u32, any_i8, signed(-0x8000_0000, 0x7fff_ffff), any_u64, any_int)
   words = edge_words() + [base.low - 1, base.low, base.high, base.high + 1].map(n => u64.wrap(n))
   bounds = words.filter(word => is_within(base, word))
   for low in bounds {

@@ -1,14 +1,5 @@
+import ./sample_ranges { any_i8, any_int, any_u32, any_u64, any_u8 }
 import ./shapes { Slot }
-
-fn signed(low: Int, high: Int) -> Range { Range { is_signed: true, low, high } }
-
-fn unsigned(low: u64, high: u64) -> Range { Range { is_signed: false, low, high } }
-
-const any_int = signed(Int.min_value(), Int.max_value())
-const any_u64 = unsigned(0, u64.max_value())
-const any_i8 = signed(-0x80, 0x7f)
-const any_u8 = unsigned(0, 0xff)
-const any_u32 = unsigned(0, 0xffff_ffff)
 
 fn field(base: Range, low: i128, high: i128) -> Slot {
   Slot { name: "field", base, range: Range { is_signed: base.is_signed, low, high } }

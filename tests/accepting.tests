@@ -2,7 +2,8 @@
 
 import argrules
 import argrules/machine { Registers }
-import ./helpers { One, alone, spans }
+import ./helpers { registers_for, spans }
+import ./samples { Anything, One }
 
 data Seek { flags: u64 where it <= 7, offset: Int where it >= -4096, cookie: u64 }
 
@@ -19,12 +20,11 @@ test "the flags and the offset stop at their bounds" {
   expect not seek.accepts([0, u64.wrap(-4097), 0, 0, 0, 0])
 }
 
-data Anything { a: Int, b: u64 }
-data NoArguments {}
+data Unranged { a: Int, b: u64 }
 
 test "fields with no range, and registers with no field, take every value" (registers: Registers) {
+  expect argrules.generate<Unranged>().accepts(registers)
   expect argrules.generate<Anything>().accepts(registers)
-  expect argrules.generate<NoArguments>().accepts(registers)
 }
 
 test "a narrow type takes all of its own values, and no others" {
@@ -35,7 +35,7 @@ test "a narrow type takes all of its own values, and no others" {
   expect spans(argrules.generate<One<i16>>(), -32_768, 32_767)
   expect spans(argrules.generate<One<i32>>(), -2_147_483_648, 2_147_483_647)
   expect spans(argrules.generate<One<Bool>>(), 0, 1)
-  expect not argrules.generate<One<i32>>().accepts(alone(0xffff_ffff))
+  expect not argrules.generate<One<i32>>().accepts(registers_for([0xffff_ffff]))
 }
 
 const page_size = 4096

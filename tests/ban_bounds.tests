@@ -2,9 +2,9 @@
 
 import argrules
 import argrules/policies { Entry, Policy, allow, forbid }
-import ./helpers { One, answer, refusal_of }
+import ./helpers { answer, refusal_of }
+import ./samples { Anything, One, Open }
 
-data Anything {}
 data Ioctl { request: i32 where 0x4000_0000 <= it <= 0xbfff_ffff }
 data UnsignedIoctl { request: u32 where 0x4000_0000 <= it <= 0xbfff_ffff }
 
@@ -23,7 +23,6 @@ test "the same range on a type that holds it stops the request, sign-extended or
 }
 
 data Root { uid: u32 where -1 <= it <= 0, gid: u64 where -1 <= it <= 0 }
-data Open { path: Str }
 data Both { uid: u32 where -1 <= it <= 0, path: Str }
 
 test "each such field is named, among the refused shapes, unless its shape can't be filtered" {

@@ -3,17 +3,10 @@
 import argrules
 import argrules/machine { Instruction }
 import argrules/policies { Entry, Policy, allow, forbid }
-import ./helpers { answer }
+import ./helpers { answer, refusal_of }
+import ./samples { Anything, File, GetFd, Inject, Many, NoFile, Open, SetFd, Std }
 
-type Descriptor = Int where 0 <= it <= 1023
-
-data Anything {}
-data File { fd: Descriptor }
-data Std { fd: Int where 0 <= it <= 2 }
-data NoFile { fd: Int where it == -1 }
 data Small { fd: u32 where it <= 2 }
-data GetFd { fd: Descriptor, cmd: u64 where it == 1 }
-data SetFd { fd: Descriptor, cmd: u64 where it == 2, arg: u64 where 0 <= it <= 1 }
 
 fn instructions_of(entries: [Entry], call: u32) -> List<Instruction> {
   policy = Policy(entries)
@@ -55,7 +48,6 @@ test "of entries that cover each other, the first is kept" {
 }
 
 data Every { pid: Int where it == -1 }
-data Many { pid: Int where it <= 0 }
 
 test "a wider ban covers a narrower one" {
   policy = Policy([allow<Anything>(62), forbid<Every>(62), forbid<Many>(62)])
@@ -73,7 +65,6 @@ test "a wider ban covers a narrower one" {
     """
 }
 
-data Inject { fd: i32, request: u32 where it == 0x5412 }
 data Tty { fd: i32, request: u32 where 0x5400 <= it <= 0x54ff }
 
 test "a ban on a narrow field covers another of the same width" {
@@ -105,14 +96,7 @@ test "one entry has to do the covering alone" {
   expect instructions_of([allow<First>(1), allow<Second>(1), allow<Across>(1)], 1).size == 14
 }
 
-data Open { path: Str }
-
 test "a refused entry is refused beside one that allows anything" {
-  _ = Policy([allow<Anything>(2), allow<Open>(2)]) catch refusal {
-    expect "{refusal}"
-      == "call 2: can't filter Open: path is a pointer, a slice or a borrow, which a filter can't follow"
-    return
-  }
-
-  panic("the policy wasn't refused")
+  expect "{refusal_of([allow<Anything>(2), allow<Open>(2)])}"
+    == "call 2: can't filter Open: path is a pointer, a slice or a borrow, which a filter can't follow"
 }

@@ -4,13 +4,9 @@ import argrules
 import argrules/machine { Registers }
 import argrules/policies { Misfit, Policy, allow, forbid }
 import ./helpers { answer, refusal_of, registers_for }
+import ./samples { Anything, Descriptor, File, GetFd, Inject, Many, NoFile, Open, SetFd, Std }
 
-type Descriptor = Int where 0 <= it <= 1023
-
-data Anything {}
 data Flags { flags: u64 where it <= 7 }
-data GetFd { fd: Descriptor, cmd: u64 where it == 1 }
-data SetFd { fd: Descriptor, cmd: u64 where it == 2, arg: u64 where 0 <= it <= 1 }
 
 const fcntl = Policy([allow<GetFd>(72), allow<SetFd>(72)])
 
@@ -42,10 +38,6 @@ test "an explanation names a tuple as a refusal does, and repeats an entry that'
   expect answer(policy, 0, [0, 256]) == "no shape fits: 1 of a tuple, 1 of a tuple"
 }
 
-data NoFile { fd: Int where it == -1 }
-data File { fd: Descriptor }
-data Std { fd: Int where 0 <= it <= 2 }
-
 test "shapes may overlap" {
   policy = Policy([allow<NoFile>(9), allow<File>(9), allow<Std>(9)])
   expect answer(policy, 9, [-1]) == "allowed by NoFile"
@@ -68,8 +60,6 @@ test "a shape that nothing fits doesn't hide the next one" {
   expect answer(policy, 0, [2]) == "allowed by Std"
   expect answer(policy, 0, [3]) == "no shape fits: mode of Nothing, fd of Std, mode of Nothing"
 }
-
-data Inject { fd: i32, request: u32 where it == 0x5412 }
 
 test "a ban holds whatever is in the upper bits, and whichever entry comes first" {
   entries = [allow<Anything>(16), forbid<Inject>(16)]
@@ -95,7 +85,6 @@ test "a named type brings its own range and width to a ban, and a plain one cove
 }
 
 data Kill { pid: Int where it >= 0 }
-data Many { pid: Int where it <= 0 }
 data Low { pid: Int where -1 <= it <= 1 }
 
 test "a ban on a 64-bit field covers just its range" {
@@ -143,13 +132,12 @@ const large = Policy(
     + [allow<SetFd>(300)]
 )
 
-test "a constant can hold hundreds of calls, and hundreds of shapes for one" {
+test "a constant can hold hundreds of calls, and hundreds of entries for one" {
   expect answer(large, 299, [7]) == "allowed by Flags"
   expect answer(large, 299, [8]) == "no shape fits: flags of Flags"
   expect answer(large, 300, [3, 2, 1]) == "allowed by SetFd"
 }
 
-data Open { path: Str }
 data Write { fd: Descriptor, buf: [u8] }
 
 fn pointer_in(call: u32, record: Str, field: Str) -> policies.Problem {

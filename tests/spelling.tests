@@ -2,7 +2,8 @@
 // be refused, and what README.md says to write instead has to give the range that was meant.
 
 import argrules { Refusal }
-import ./helpers { One, spans }
+import ./helpers { spans }
+import ./samples { One }
 
 fn refused_for(rule: Str) -> List<argrules.Problem> { [:field("value", :not_a_range(rule))] }
 
