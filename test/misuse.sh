@@ -1,11 +1,7 @@
 #!/bin/sh
 # Some uses of `generate` and of a policy must not compile, mostly because the package couldn't see all
 # of a record's ranges. Each case is a user's program, which has to be refused for the reason given.
-set -eu
-
-mkdir -p tmp
-folder=$(mktemp -d tmp/misuse.XXXXXX)
-trap 'rm -r "$folder"' EXIT
+. test/lib/user.sh
 
 # Asks for the filter of a record `Call`, which standard input declares.
 prove_call() {
@@ -14,13 +10,7 @@ prove_call() {
     cat
     echo 'fn main() { Console.print("{argrules.generate<Call>()}") }'
   } > "$folder/call.stet"
-  stet prove "$folder/call.stet" > "$folder/report" 2>&1
-}
-
-fail() {
-  echo "$1"
-  cat "$folder/report"
-  exit 1
+  run stet prove "$folder/call.stet"
 }
 
 # Takes a title, and the words that the error has to contain.

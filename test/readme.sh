@@ -1,20 +1,11 @@
 #!/bin/sh
 # Follows README.md's advice in a user's programs.
-set -eu
-
-mkdir -p tmp
-folder=$(mktemp -d tmp/readme.XXXXXX)
-trap 'rm -r "$folder"' EXIT
+. test/lib/user.sh
 
 # Takes a title. The program on standard input has to build, and its `expect` lines have to pass.
 works() {
-  cat > "$folder/advice.stet"
-  if ! { stet build "$folder/advice.stet" -o "$folder/advice" && stet test "$folder/advice.stet"; } \
-    > "$folder/report" 2>&1; then
-    echo "$1: it doesn't work"
-    cat "$folder/report"
-    exit 1
-  fi
+  builds "$1"
+  run stet test "$folder/main.stet" || fail "$1: its tests failed"
 }
 
 # Prints each piece of code in the second column of the table rows on standard input.
