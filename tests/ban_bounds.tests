@@ -164,3 +164,28 @@ test "a number that isn't itself a bound beyond the type doesn't refuse a ban" {
   ban = each(forbid<One<Edges>>(0), forbid<One<Computed>>(0), forbid<One<Chosen>>(0))
   expect answer(Policy(entries_with(ban)), 0, [5]).starts_with("forbidden")
 }
+
+const no_user = -1
+
+type FromNoUser = u32 where no_user <= it <= 0
+type UnreadLooser = u32 where it >= no_user and it == 0
+type Zero = u32 where it == 0
+
+test "a named constant counts as a bound, unless a tighter one hides it" {
+  expect "{refusal_of([allow<Anything>(1), forbid<One<FromNoUser>>(1)])}"
+    == "call 1: can't forbid One: value has a bound outside its type"
+
+  hidden = Policy([allow<Anything>(1), forbid<One<UnreadLooser>>(1)])
+  expect "{hidden}" == "{Policy([allow<Anything>(1), forbid<One<Zero>>(1)])}"
+  expect hidden.program(1).instructions.size == 6
+}
+
+data Seven { a: u8 where it <= 256, b: u8, c: u8, d: u8, e: u8, f: u8, g: u8 }
+data Pair { a: u8 where it <= 256, b: u8 } where a < b
+
+test "a ban that can't be filtered for its size or its own rule is refused for that alone" {
+  expect "{refusal_of([allow<Anything>(1), forbid<Seven>(1), forbid<Pair>(1)])}" == """
+    call 1: can't filter Seven: g comes after the last of the 6 registers
+    call 1: can't filter Pair: the rule `a < b` isn't a constant range on one field
+    """
+}

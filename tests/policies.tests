@@ -4,7 +4,7 @@ import argrules
 import argrules/machine { Registers }
 import argrules/policies { Misfit, Policy, allow, forbid }
 import ./helpers { answer, refusal_of, registers_for }
-import ./samples { Anything, Descriptor, File, GetFd, Inject, Many, NoFile, Open, SetFd, Std }
+import ./samples { Anything, Descriptor, File, GetFd, Inject, Many, NoFile, One, Open, SetFd, Std }
 
 data Flags { flags: u64 where it <= 7 }
 
@@ -46,6 +46,12 @@ test "shapes may overlap" {
     == "no shape fits: fd of NoFile, fd of File, fd of Std"
 }
 
+test "two shapes may have the same name" {
+  policy = Policy([allow<One<u8>>(1), allow<One<i8>>(1)])
+  expect answer(policy, 1, [each(255, -1)]) == "allowed by One"
+  expect answer(policy, 1, [256]) == "no shape fits: value of One, value of One"
+}
+
 data Nothing { fd: Descriptor, mode: u8 where 1 <= it <= 0 }
 
 test "a call with one allowed shape gets that record's own filter" {
@@ -71,6 +77,34 @@ test "a ban holds whatever is in the upper bits, and whichever entry comes first
   expect answer(policy, 16, [0x1_0000_0000, 0x5412]) == "forbidden by Inject"
   expect answer(policy, 16, [0, 0x1_0000_5412]) == "forbidden by Inject"
   expect answer(policy, 16, [0, 0x1_0000_5413]) == "forbidden by Inject"
+}
+
+test "a ban's listing checks the type beneath a field, and then its range" {
+  expect "{Policy([allow<Anything>(1), forbid<Inject>(1)]).program(1)}" == """
+    0: if r1.high > 0x00000000 jump to 5
+    1: if r1.high > 0x00000000 jump to 3
+    2: if r1.low < 0x00005412 jump to 6
+    3: if r1.high > 0x00000000 jump to 6
+    4: if r1.low > 0x00005412 jump to 6
+    5: reject
+    6: accept
+    7: reject
+    """
+}
+
+data NarrowKill { pid: i32 where it == 5 }
+
+test "a ban on an i32 stops a negative value that isn't sign-extended" {
+  policy = Policy([allow<Anything>(1), forbid<NarrowKill>(1)])
+  expect answer(policy, 1, [each(5, 0xffff_ffff, 0x1_0000_0006)]) == "forbidden by NarrowKill"
+  expect answer(policy, 1, [each(6, -1)]) == "allowed by Anything"
+}
+
+data Flag { on: Bool }
+
+test "a ban on a Bool with no range stops every value" {
+  policy = Policy([allow<Anything>(1), forbid<Flag>(1)])
+  expect answer(policy, 1, [each(0, 1, 2, -1)]) == "forbidden by Flag"
 }
 
 data NamedInject { fd: Descriptor, request: u32 where it == 0x5412 }
