@@ -1,7 +1,6 @@
 // Walks a record type, and finds the range that each field declares.
 
 import type_parts { End, Optional, Read, Rule, Slice }
-import ./conditions { plain_bounds }
 import ./machine { Registers, register_count }
 import ./ranges { Range, value_of }
 
@@ -74,32 +73,15 @@ internal fn Declaration.apply_rules(self) -> Record {
   Record { name: @name, fields, other_rules: @rules_of(none).map(rule => Text(rule.source)) }
 }
 
-fn Declaration.rules_of(self, owner: Int?) -> List<Rule> {
+internal fn Declaration.rules_of(self, owner: Int?) -> List<Rule> {
   claim every rule in @rules { result.has(rule) == (@owner_of(rule) == owner) }
   claim every rule in result { @rules.has(rule) }
 
   @rules.filter(rule => @owner_of(rule) == owner)
 }
 
-// Names the fields that have a bound which the integer type beneath them can't hold.
-internal fn Declaration.fields_with_stray_bounds(self) -> List<Text> {
-  claim result == @names_not_holding_bounds()
-  claim result.is_empty() == every at in 0..@fields.size { @holds_bounds_of(at) }
-
-  var names = List<Text>()
-  for at, field in @fields {
-    :range(_, base) = field.reading else continue
-    if field.rules.any(rule => has_stray_bound(rule, base))
-        or @rules_of(at).any(rule => has_stray_bound(rule, base)) {
-      names.push(field.name)
-    }
-  }
-
-  names
-}
-
 // Returns the position of the field that a rule bounds.
-fn Declaration.owner_of(self, rule: Rule) -> Int? {
+internal fn Declaration.owner_of(self, rule: Rule) -> Int? {
   claim (result is not none) == @fields.any(field => rule.range?.part == field.name)
   claim if result is some(at) {
     0 <= at < @fields.size and rule.range?.part == @fields[at].name
@@ -243,29 +225,13 @@ fn narrowed_by(take range: Range, rule: Rule) -> Range? {
 
   declared = try rule.range
   if declared.unit is not :number { return none }
-  if declared.low is some(end) { range.raise_low(try bound_of(end), end.is_open) }
-  if declared.high is some(end) { range.lower_high(try bound_of(end), end.is_open) }
+  if declared.low is some(end) { range.raise_low(try number_in(end), end.is_open) }
+  if declared.high is some(end) { range.lower_high(try number_in(end), end.is_open) }
   range
 }
 
-fn has_stray_bound(rule: Rule, base: Range) -> Bool {
-  claim result == not holds_bounds(base, rule)
-
-  declared = rule.range else return false
-  (declared.low is some(end) and is_stray(end, 1, base))
-    or (declared.high is some(end) and is_stray(end, -1, base))
-    or plain_bounds(rule).any(bound => not (base.low <= bound <= base.high))
-}
-
-// An open end counts as the value that's one step inward from it.
-fn is_stray(end: End, inward: i8, base: Range) -> Bool {
-  bound = bound_of(end) else return false
-  value = bound.checked_add(if end.is_open { inward } else { 0 }) else return true
-  not (base.low <= value <= base.high)
-}
-
 // `whole` is an Int, so a u64's bound of 2^63 or more only comes as decimal digits.
-fn bound_of(end: End) -> i128? {
+internal fn number_in(end: End) -> i128? {
   claim if end.whole is some(whole) { result is some(bound) and bound == whole }
   claim if end.whole is none and parsed_int(end.words) is some(number) {
     if i128.min_value() <= number <= i128.max_value() { result is some(bound) and bound == number }
@@ -294,32 +260,6 @@ internal spec fn Declaration.permits(self, registers: Registers) -> Bool {
     }
 }
 
-internal spec fn Declaration.names_not_holding_bounds(self) -> [Text] {
-  range_list(0, @fields.size).filter(at => not @holds_bounds_of(at)).map(at => @fields[at].name)
-}
-
-// Whether the integer type beneath a field holds each bound that its type or the record puts on it.
-internal spec fn Declaration.holds_bounds_of(self, at: Int) -> Bool {
-  if @fields.get(at) is some(field) and field.reading is :range(_, base) {
-    (every rule in field.rules { holds_bounds(base, rule) }) and every rule in @rules {
-      if @owner_of(rule) == at { holds_bounds(base, rule) }
-    }
-  } else {
-    true
-  }
-}
-
-// "Above -1" counts as 0, and "below 256" as 255.
-spec fn holds_bounds(base: Range, rule: Rule) -> Bool {
-  (if rule.range?.low is some(end) and bound_of(end) is some(low) {
-    base.has(if end.is_open { low + 1 } else { low })
-  })
-    and (if rule.range?.high is some(end) and bound_of(end) is some(high) {
-      base.has(if end.is_open { high - 1 } else { high })
-    })
-    and every bound in plain_bounds(rule) { base.has(bound) }
-}
-
 // What a reading becomes under some rules. A refusal stands. A range keeps its base and just the
 // values that every rule allows, or is refused for the first rule that isn't a range.
 spec fn is_narrowing(before: Reading, rules: [Rule], after: Reading) -> Bool {
@@ -339,17 +279,17 @@ spec fn is_narrowing(before: Reading, rules: [Rule], after: Reading) -> Bool {
 spec fn is_range(rule: Rule) -> Bool {
   rule.range is some(declared)
     and declared.unit is :number
-    and (if declared.low is some(end) { bound_of(end) is not none })
-    and (if declared.high is some(end) { bound_of(end) is not none })
+    and (if declared.low is some(end) { number_in(end) is not none })
+    and (if declared.high is some(end) { number_in(end) is not none })
 }
 
 // What a rule means. One that isn't a range allows nothing, so it can't be left out unnoticed.
 spec fn allows(rule: Rule, value: Int) -> Bool {
   is_range(rule)
-    and (if rule.range?.low is some(end) and bound_of(end) is some(low) {
+    and (if rule.range?.low is some(end) and number_in(end) is some(low) {
       if end.is_open { low < value } else { low <= value }
     })
-    and (if rule.range?.high is some(end) and bound_of(end) is some(high) {
+    and (if rule.range?.high is some(end) and number_in(end) is some(high) {
       if end.is_open { value < high } else { value <= high }
     })
 }

@@ -17,8 +17,8 @@ fn byte_up_to(high: u64) -> Reading {
 fn not_a_range(source: Str) -> Rule { Rule { message: none, source, range: none } }
 
 test "a bound that no Int can hold is read from its digits" {
-  expect bound_of(in_words("18446744073709551615")) == i128(u64.max_value())
-  expect bound_of(in_words("-9223372036854775809")) == i128(Int.min_value()) - 1
+  expect number_in(in_words("18446744073709551615")) == i128(u64.max_value())
+  expect number_in(in_words("-9223372036854775809")) == i128(Int.min_value()) - 1
 }
 
 // std doesn't claim that `i128.parse` fails on these, so no proof covers them.
