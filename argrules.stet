@@ -5,11 +5,12 @@ pub module
 
 must be proved
 
-import ./fields { Argument, Declaration, Field, Record, Unclaimed }
+import ./fields { Argument, Unclaimed }
 import ./machine { Program, Registers, register_count }
+import ./records { Declaration, Field, Record }
 import ./shapes { Shape, Slot }
 
-pub type Reason = fields.Reason
+pub type Reason = records.Reason
 
 // A `record_rule` is a condition of the record's own `where` that isn't a range on one field.
 pub type Problem = field(name: Text, reason: Reason) | record_rule(Text)

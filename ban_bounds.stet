@@ -2,8 +2,8 @@
 // one inside the type, which the ban wouldn't stop, so the policy is refused.
 
 import type_parts { Rule }
-import ./fields { Declaration, number_in }
 import ./ranges { Range }
+import ./records { Declaration, number_in }
 
 // `it < 256` is below 256, `it > -1` is above -1, and `it <= 5` and `it == 5` are closed.
 data Bound { kind: Kind, number: i128 }

@@ -1,8 +1,8 @@
 // Bans with any bounds on any integer type, made by hand since a user needs a record for each.
 
 import type_parts { End }
-import ./fields { DeclaredField }
 import ./policies { Entry, Policy, allow, entry_for }
+import ./records { DeclaredField }
 
 // A ban on the values from low to high, in a field of this type.
 fn ban_between(base: Range, low: i128, high: i128) -> Entry {

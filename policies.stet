@@ -8,9 +8,10 @@ import ./argrules
 import ./ban_bounds {
   fields_with_bound_outside_type, fields_with_bound_outside_type_spec, has_bound_outside_type,
 }
-import ./fields { Argument, Declaration, Unclaimed }
+import ./fields { Argument, Unclaimed }
 import ./machine { Program, Registers, verdict }
 import ./needless { needed, without_needless }
+import ./records { Declaration }
 import ./shapes { Effect, Shape, joined, permits }
 
 // One shape of one call. A record's refusal is kept here, so that the policy can report them all.

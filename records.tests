@@ -1,5 +1,8 @@
 // These rules are made by hand, so they include some that the compiler doesn't report today.
 
+import ./fields { walk }
+import ./sample_ranges { any_u8, unsigned }
+
 fn closed(bound: Int) -> End { End { words: "", whole: bound, is_open: false } }
 
 fn in_words(words: Str) -> End { End { words, whole: none, is_open: false } }
@@ -9,10 +12,7 @@ fn at_most(part: Str, end: End, unit: type_parts.Unit = :number) -> Rule {
   Rule { message: none, source: "the limit", range }
 }
 
-fn byte_up_to(high: u64) -> Reading {
-  byte = Range { is_signed: false, low: 0, high: 255 }
-  :range(Range { ..byte, high }, base: byte)
-}
+fn byte_up_to(high: u64) -> Reading { :range(unsigned(0, high), base: any_u8) }
 
 fn not_a_range(source: Str) -> Rule { Rule { message: none, source, range: none } }
 
@@ -26,25 +26,25 @@ test "a bound that isn't a decimal integer is refused, and not guessed at" {
   too_large = "170141183460469231731687303715884105728"
   words = each("", "-", "2.5", "1e3", "5s", "0x10", "1_000", " 7", too_large)
   rule = at_most("", in_words(words))
-  expect narrowed(unsigned(255), [rule]) == :refused(:not_a_range("the limit"))
+  expect narrowed(byte_up_to(255), [rule]) == :refused(:not_a_range("the limit"))
 }
 
 test "a limit on a size isn't taken for a limit on the value" {
   rule = at_most("", closed(7), each(:bytes, :characters, :items))
-  expect narrowed(unsigned(255), [rule]) == :refused(:not_a_range("the limit"))
+  expect narrowed(byte_up_to(255), [rule]) == :refused(:not_a_range("the limit"))
 }
 
 test "a field is refused for its first rule that isn't a range" {
   rules = [at_most("", closed(7)), not_a_range("first"), not_a_range("second")]
-  expect narrowed(unsigned(255), rules[..1]) == byte_up_to(7)
-  expect narrowed(unsigned(255), rules) == :refused(:not_a_range("first"))
+  expect narrowed(byte_up_to(255), rules[..1]) == byte_up_to(7)
+  expect narrowed(byte_up_to(255), rules) == :refused(:not_a_range("first"))
   expect narrowed(:refused(:pointer), rules) == :refused(:pointer)
 }
 
 fn byte_named(name: Str, high: u64 = 255) -> Field { Field { name, reading: byte_up_to(high) } }
 
 fn declared_byte(name: Str) -> DeclaredField {
-  DeclaredField { name, reading: unsigned(255), rules: [] }
+  DeclaredField { name, reading: byte_up_to(255), rules: [] }
 }
 
 test "a record's rule goes to the field that it names, and to no other" {
