@@ -7,7 +7,7 @@ must be proved
 
 import ./fields { Argument, Unclaimed }
 import ./machine { Program, Registers, register_count }
-import ./records { Declaration, Field, Record }
+import ./records { Record }
 import ./shapes { Shape, Slot }
 
 pub type Reason = records.Reason
@@ -38,88 +38,48 @@ fn describe(problem: Problem) -> Text {
 // Returns the filter for R, whose first field is register 0, and so on. If it's called in a
 // constant, a refusal stops the build.
 pub fn generate<R: Unclaimed + record of Argument>() -> Program fails Refusal {
-  spec declared = fields.walk<R>()
+  spec record = fields.walk<R>()
 
-  claim succeeds == declared.can_be_filtered()
+  claim succeeds == record.can_be_filtered()
   claim if succeeds {
-    every registers: Registers { result.accepts(registers) == declared.permits(registers) }
+    every registers: Registers { result.accepts(registers) == record.permits(registers) }
   }
 
-  filter_declared(fields.walk<R>())
+  shape_of(fields.walk<R>()).filter()
 }
 
 // A generic function is proved only for the types that it's given. This one isn't generic, so its
-// claims hold for whatever a record declares.
-fn filter_declared(declared: Declaration) -> Program fails Refusal {
-  claim succeeds == declared.can_be_filtered()
+// claims hold for whatever a record declares, as those of `Shape.filter` do for any shape.
+internal fn shape_of(record: Record) -> Shape fails Refusal {
+  claim succeeds == record.can_be_filtered()
+  claim if succeeds { is_shape_of(record, result) }
   claim if succeeds {
-    every registers: Registers { result.accepts(registers) == declared.permits(registers) }
+    every registers: Registers { result.admits(registers) == record.permits(registers) }
   }
 
-  claim if fails Refusal(refusal) { refusal.explains(declared.apply_rules()) }
+  claim if fails Refusal(refusal) { refusal.explains(record) }
 
   // However many other problems there are, no pointer goes unnamed.
-  claim every field in declared.fields {
-    if field.reading is :refused(:pointer) {
+  claim every field in record.fields {
+    if field.type_reading is :refused(:pointer) {
       fails Refusal { problems: found, .. } and found.has(:field(field.name, :pointer))
     }
   }
 
-  filter_for(declared.apply_rules())
-}
-
-fn filter_for(record: Record) -> Program fails Refusal {
-  claim succeeds
-    == (record.fields.size <= register_count
-      and record.other_rules.is_empty()
-      and every field in record.fields { field.reading is :range(_, _) })
-
-  claim if succeeds {
-    every registers: Registers {
-      result.accepts(registers) == every at, field in record.fields {
-        field.reading is :range(range, _) and range.admits(registers[at])
-      }
-    }
-  }
-
-  // Each field that can't be read is named, and no other is called a pointer.
-  claim if fails Refusal { problems: found, .. } {
-    every name: Text, reason: Reason {
-      if reason is not :no_register {
-        found.has(:field(name, reason))
-          == record.fields.has(Field { name, reading: :refused(reason) })
-      }
-    }
-  }
-
-  claim if fails Refusal(refusal) { refusal.explains(record) }
-
-  shape_of(record).filter()
-}
-
-internal fn shape_of(record: Record) -> Shape fails Refusal {
-  claim succeeds
-    == (record.fields.size <= register_count
-      and record.other_rules.is_empty()
-      and every field in record.fields { field.reading is :range(_, _) })
-
-  claim if succeeds { is_shape_of(record, result) }
-  claim if fails Refusal(refusal) { refusal.explains(record) }
-
   var slots = List<Slot>(), problems = List<Problem>()
   for at, field in record.fields {
     invariant if problems.is_empty() {
-      slots.size == at and every done in 0..at { is_slot_of(record.fields[done], slots[done]) }
+      slots.size == at and every done in 0..at { is_slot_of(record, done, slots[done]) }
     }
 
-    match field.reading {
+    match record.reading_of(at) {
       :refused(reason) => problems.push(:field(field.name, reason))
       :range(_, _) if at >= register_count => problems.push(:field(field.name, :no_register))
       :range(range, base) => slots.push(Slot { name: field.name, range, base })
     }
   }
 
-  for rule in record.other_rules { problems.push(:record_rule(rule)) }
+  for rule in record.rules_of(none) { problems.push(:record_rule(rule.source)) }
   if not problems.is_empty() { fail Refusal { record: record.name, problems } }
   Shape { name: record.name, slots }
 }
@@ -127,28 +87,33 @@ internal fn shape_of(record: Record) -> Shape fails Refusal {
 internal spec fn is_shape_of(record: Record, shape: Shape) -> Bool {
   shape.name == record.name
     and shape.slots.size == record.fields.size
-    and every at, field in record.fields { is_slot_of(field, shape.slots[at]) }
+    and every at, slot in shape.slots { is_slot_of(record, at, slot) }
 }
 
-spec fn is_slot_of(field: Field, slot: Slot) -> Bool {
-  field.name == slot.name and field.reading == :range(slot.range, slot.base)
+spec fn is_slot_of(record: Record, at: Int, slot: Slot) -> Bool {
+  0 <= at < record.fields.size
+    and record.fields[at].name == slot.name
+    and record.reading_of(at) == :range(slot.range, slot.base)
 }
 
 // The problems are those of the fields, in their order, and then the record's own rules.
 internal spec fn Refusal.explains(self, record: Record) -> Bool {
   @record == record.name
     and @problems
-      == field_problems(record.fields) + record.other_rules.map(rule => Problem.record_rule(rule))
+      == field_problems(record, record.fields.size)
+        + record.rules_of(none).map(rule => Problem.record_rule(rule.source))
 }
 
-// One problem for each unfit field. A field past the last register keeps its own reason, if any.
-spec fn field_problems(described: [Field]) -> [Problem] {
-  field = described.last() else return []
-  earlier = field_problems(described[..described.size - 1])
-  if field.reading is :refused(reason) { return earlier + [:field(field.name, reason)] }
-  if described.size > register_count {
-    earlier + [:field(field.name, :no_register)]
-  } else {
-    earlier
+// One problem for each of the first `count` fields that's unfit. A field past the last register
+// keeps its own reason, if any.
+spec fn field_problems(record: Record, count: Int) -> [Problem] {
+  decreases count
+
+  field = record.fields.get(count - 1) else return []
+  earlier = field_problems(record, count - 1)
+  if record.reading_of(count - 1) is :refused(reason) {
+    return earlier + [:field(field.name, reason)]
   }
+
+  if count > register_count { earlier + [:field(field.name, :no_register)] } else { earlier }
 }

@@ -3,7 +3,7 @@
 
 import type_parts { Rule }
 import ./ranges { Range }
-import ./records { Declaration, number_in }
+import ./records { Record, number_in }
 
 // `it < 256` is below 256, `it > -1` is above -1, and `it <= 5` and `it == 5` are closed.
 data Bound { kind: Kind, number: i128 }
@@ -11,15 +11,15 @@ data Bound { kind: Kind, number: i128 }
 type Kind = closed | below | above
 
 // Returns their names, in order.
-internal fn fields_with_bound_outside_type(record: Declaration) -> List<Text> {
+internal fn fields_with_bound_outside_type(record: Record) -> List<Text> {
   claim result == fields_with_bound_outside_type_spec(record)
   claim result.is_empty()
     == every at in 0..record.fields.size { not has_bound_outside_type(record, at) }
 
   var names = List<Text>()
   for at, field in record.fields {
-    :range(_, base) = field.reading else continue
-    if field.rules.any(rule => has_bound_outside(base, rule))
+    :range(_, base) = field.type_reading else continue
+    if field.type_rules.any(rule => has_bound_outside(base, rule))
         or record.rules_of(at).any(rule => has_bound_outside(base, rule)) {
       names.push(field.name)
     }
@@ -110,7 +110,7 @@ fn plain_number(word: Str) -> i128? {
   if word.starts_with("-") { -size } else { size }
 }
 
-internal spec fn fields_with_bound_outside_type_spec(record: Declaration) -> [Text] {
+internal spec fn fields_with_bound_outside_type_spec(record: Record) -> [Text] {
   range_list(0, record.fields.size)
     .filter(at => has_bound_outside_type(record, at))
     .map(at => record.fields[at].name)
@@ -118,11 +118,11 @@ internal spec fn fields_with_bound_outside_type_spec(record: Declaration) -> [Te
 
 // Whether a field's type, or the record, puts a bound on it that the integer type beneath can't
 // hold.
-internal spec fn has_bound_outside_type(record: Declaration, at: Int) -> Bool {
+internal spec fn has_bound_outside_type(record: Record, at: Int) -> Bool {
   record.fields.get(at) is some(field)
-    and field.reading is :range(_, base)
-    and ((any rule in field.rules { has_bound_outside_spec(base, rule) })
-      or any rule in record.rules {
+    and field.type_reading is :range(_, base)
+    and ((any rule in field.type_rules { has_bound_outside_spec(base, rule) })
+      or any rule in record.own_rules {
         record.owner_of(rule) == at and has_bound_outside_spec(base, rule)
       })
 }

@@ -2,7 +2,7 @@
 
 import type_parts { End }
 import ./policies { Entry, Policy, allow, entry_for }
-import ./records { DeclaredField }
+import ./records { Field }
 
 // A ban on the values from low to high, in a field of this type.
 fn ban_between(base: Range, low: i128, high: i128) -> Entry {
@@ -14,13 +14,13 @@ fn ban_between(base: Range, low: i128, high: i128) -> Entry {
     high: End { words: high_words, whole: none, is_open: false },
   }
 
-  declared = Declaration {
+  record = Record {
     name: "Ban",
-    fields: [DeclaredField { name: "value", reading: :range(base, base), rules: [] }],
-    rules: [Rule { message: none, source: "", range }],
+    fields: [Field { name: "value", type_reading: :range(base, base), type_rules: [] }],
+    own_rules: [Rule { message: none, source: "", range }],
   }
 
-  entry_for(0, :forbids, declared)
+  entry_for(0, :forbids, record)
 }
 
 data Anything {}

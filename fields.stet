@@ -2,7 +2,7 @@
 
 import type_parts { Optional, Read, Rule, Slice }
 import ./ranges { Range }
-import ./records { Declaration, DeclaredField, Reading, narrowed }
+import ./records { Field, Reading, Record, narrowed }
 
 // This trait isn't public, since a user's line for it could skip a field or misreport a range.
 internal trait Argument reads {
@@ -22,19 +22,19 @@ internal trait Unclaimed builds {
 
 every record of Argument is Unclaimed {}
 
-internal fn walk<R: Unclaimed + record of Argument>() -> Declaration {
+internal fn walk<R: Unclaimed + record of Argument>() -> Record {
   // A refusal prints these names, so none may be blank.
   claim not result.name.is_empty()
   claim every field in result.fields { not field.name.is_empty() }
 
-  var fields = List<DeclaredField>()
+  var fields = List<Field>()
   for part<F> in R {
     name = if R.facts.is_tuple { "{part.index}" } else { Text(part.name) }
-    fields.push(DeclaredField { name, reading: F.reading(), rules: F.rules() })
+    fields.push(Field { name, type_reading: F.reading(), type_rules: F.rules() })
   }
 
   record_name = if R.facts.is_tuple { "a tuple" } else { R.facts.name }
-  Declaration { name: record_name, fields, rules: copy R.facts.rules }
+  Record { name: record_name, fields, own_rules: copy R.facts.rules }
 }
 
 Int is Argument {

@@ -41,30 +41,27 @@ test "a field is refused for its first rule that isn't a range" {
   expect narrowed(:refused(:pointer), rules) == :refused(:pointer)
 }
 
-fn byte_named(name: Str, high: u64 = 255) -> Field { Field { name, reading: byte_up_to(high) } }
+fn call_of(byte_names: [Str], own_rules: [Rule]) -> Record {
+  bytes = byte_names.map(name => Field { name, type_reading: byte_up_to(255), type_rules: [] })
+  Record { name: "Call", fields: bytes, own_rules }
+}
 
-fn declared_byte(name: Str) -> DeclaredField {
-  DeclaredField { name, reading: byte_up_to(255), rules: [] }
+fn readings_of(record: Record) -> List<Reading> {
+  List.filled_by(record.fields.size, at => record.reading_of(at))
 }
 
 test "a record's rule goes to the field that it names, and to no other" {
-  declaration = Declaration {
-    name: "Call",
-    fields: ["a", "ab", "b"].map(name => declared_byte(name)),
-    rules: [at_most("b", closed(9)), not_a_range("a < b"), at_most("a", closed(7))],
-  }
-
-  expect declaration.apply_rules() == Record {
-    name: "Call",
-    fields: [byte_named("a", 7), byte_named("ab"), byte_named("b", 9)],
-    other_rules: ["a < b"],
-  }
+  rules = [at_most("b", closed(9)), not_a_range("a < b"), at_most("a", closed(7))]
+  record = call_of(["a", "ab", "b"], rules)
+  expect readings_of(record) == [byte_up_to(7), byte_up_to(255), byte_up_to(9)]
+  expect record.rules_of(none) == [not_a_range("a < b")]
 }
 
 test "a range that names no field is kept as a rule of the record, and not dropped" {
   rule = at_most(each("", "b", "a.size"), closed(7))
-  record = Declaration { name: "Call", fields: [declared_byte("a")], rules: [rule] }.apply_rules()
-  expect record == Record { name: "Call", fields: [byte_named("a")], other_rules: ["the limit"] }
+  record = call_of(["a"], [rule])
+  expect readings_of(record) == [byte_up_to(255)]
+  expect record.rules_of(none) == [rule]
 }
 
 type Hex = u8 where it < 16
@@ -73,5 +70,7 @@ type Octal = Hex where it < 8
 data Digit { value: Octal where it < 7 } where value < 6
 
 test "a field keeps the integer type beneath it, however many times it's narrowed" {
-  expect walk<Digit>().apply_rules().fields == [byte_named("value", 5)]
+  record = walk<Digit>()
+  expect record.fields.map(field => field.name) == ["value"]
+  expect readings_of(record) == [byte_up_to(5)]
 }
