@@ -54,7 +54,9 @@ internal fn shape_of(record: Record) -> Shape fails Refusal {
   claim succeeds == record.can_be_filtered()
   claim if succeeds { is_shape_of(record, result) }
   claim if succeeds {
-    every registers: Registers { result.admits(registers) == record.permits(registers) }
+    every registers: Registers {
+      result.fits_spec(:allows, registers) == record.permits(registers)
+    }
   }
 
   claim if fails Refusal(refusal) { refusal.explains(record) }

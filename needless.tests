@@ -36,5 +36,5 @@ test "grouping finds the same shapes as comparing every pair" {
     if not is_needless { expected.push(shapes[at]) }
   }
 
-  expect needed(shapes, effect) == expected
+  expect without_needless(shapes, effect) == expected
 }

@@ -18,7 +18,7 @@ fn largest(is_signed: Bool) -> i128 {
 }
 
 internal fn Range.contains(self, word: u64) -> Bool {
-  claim result == @admits(word)
+  claim result == @contains_spec(word)
 
   value = if @is_signed { i128(Int.wrap(word)) } else { i128(word) }
   @low <= value <= @high
@@ -51,7 +51,7 @@ internal fn translate(ranges: [Range]) -> Program {
   require ranges.size <= register_count
 
   claim every registers: Registers {
-    result.accepts(registers) == every at, range in ranges { range.admits(registers[at]) }
+    result.accepts(registers) == every at, range in ranges { range.contains_spec(registers[at]) }
   }
 
   claim rejects_only_last(result.instructions)
@@ -64,7 +64,7 @@ internal fn translate(ranges: [Range]) -> Program {
     // The program so far enforces the ranges of the later registers.
     invariant every registers: Registers {
       verdict(program.instructions, registers)
-        == every at in register..ranges.size { ranges[at].admits(registers[at]) }
+        == every at in register..ranges.size { ranges[at].contains_spec(registers[at]) }
     }
 
     enforce_range(edit program, register, range)
@@ -76,7 +76,7 @@ internal fn translate(ranges: [Range]) -> Program {
 fn enforce_range(edit program: Program, register: Register, range: Range) {
   claim every registers: Registers {
     verdict(program.instructions, registers)
-      == (verdict(old program.instructions, registers) and range.admits(registers[register]))
+      == (verdict(old program.instructions, registers) and range.contains_spec(registers[register]))
   }
 
   if range.low > range.high {
@@ -99,7 +99,8 @@ internal fn enforce_within_base(
   claim every registers: Registers {
     verdict(program.instructions, registers)
       == (verdict(old program.instructions, registers)
-        and (range.admits(registers[register]) or not base.admits(registers[register])))
+        and (range.contains_spec(registers[register])
+          or not base.contains_spec(registers[register])))
   }
 
   if range == base { return }
@@ -115,7 +116,7 @@ fn jump_if_outside(edit program: Program, register: Register, range: Range, targ
   claim adds_jumps(old program.instructions, program.instructions, at_most: 6)
   claim every registers: Registers {
     verdict(program.instructions, registers)
-      == if range.admits(registers[register]) {
+      == if range.contains_spec(registers[register]) {
         verdict(old program.instructions, registers)
       } else {
         verdict_from(target, old program.instructions, registers)
@@ -203,7 +204,7 @@ spec fn Side.excludes(self, value: Int, bound: Int) -> Bool {
 }
 
 // What a range means, in whole numbers and with no mention of halves.
-internal spec fn Range.admits(self, word: u64) -> Bool { @has(value_of(word, @is_signed)) }
+internal spec fn Range.contains_spec(self, word: u64) -> Bool { @has(value_of(word, @is_signed)) }
 
 internal spec fn Range.has(self, value: Int) -> Bool { @low <= value <= @high }
 

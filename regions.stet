@@ -28,7 +28,7 @@ internal fn Region.new(shape: Shape, effect: Effect) -> Region {
 
 // Whether, in each register, every word that fits `other` fits this too.
 internal fn Region.covers(self, other: Region) -> Bool {
-  claim result == @includes(other)
+  claim result == @covers_spec(other)
 
   for register, words in @registers {
     if not words.covers(other.registers[register]) { return false }
@@ -42,7 +42,7 @@ internal fn Region.covers(self, other: Region) -> Bool {
 // starts nowhere it's the whole circle, and any word shows it.
 fn Words.covers(self, other: Words) -> Bool {
   claim result == every word: u64 {
-    if other.admits(word) { @admits(word) }
+    if other.contains_spec(word) { @contains_spec(word) }
   }
 
   // This settles most pairs that cover, in far fewer steps.
@@ -61,6 +61,17 @@ fn Words.covers(self, other: Words) -> Bool {
   true
 }
 
+// Whether one region makes another needless. Of those that cover each other, the first is kept.
+internal fn makes_needless(regions: [Region], one: Int, other: Int) -> Bool {
+  proved require 0 <= one < regions.size, 0 <= other < regions.size
+
+  claim result == makes_needless_spec(regions, one, other)
+
+  one != other
+    and regions[one].covers(regions[other])
+    and (one < other or not regions[other].covers(regions[one]))
+}
+
 // A number that's close for regions that are similar in this register. It only affects the speed.
 internal fn Region.rank(self, register: Register) -> Int {
   range = @registers[register].range
@@ -71,7 +82,7 @@ internal fn Region.rank(self, register: Register) -> Int {
 
 // Makes this cover `other` too. It may then cover words that neither did.
 internal fn Region.widen(edit self, other: Region) {
-  claim @includes(old self) and @includes(other)
+  claim @covers_spec(old self) and @covers_spec(other)
 
   for register in 0..register_count {
     @registers[register] = @registers[register].widened(other.registers[register])
@@ -80,7 +91,7 @@ internal fn Region.widen(edit self, other: Region) {
 
 fn Words.widened(self, other: Words) -> Words {
   claim every word: u64 {
-    if @admits(word) or other.admits(word) { result.admits(word) }
+    if @contains_spec(word) or other.contains_spec(word) { result.contains_spec(word) }
   }
 
   if self == other { return self }
@@ -97,25 +108,38 @@ fn Words.widened(self, other: Words) -> Words {
 }
 
 fn Words.contains(self, word: u64) -> Bool {
-  claim result == @admits(word)
+  claim result == @contains_spec(word)
 
   @range.contains(word) or not @base.contains(word)
 }
 
-spec fn Words.admits(self, word: u64) -> Bool { @range.admits(word) or not @base.admits(word) }
-
-internal spec fn Region.takes(self, register: Register, word: u64) -> Bool {
-  @registers[register].admits(word)
+spec fn Words.contains_spec(self, word: u64) -> Bool {
+  @range.contains_spec(word) or not @base.contains_spec(word)
 }
 
-internal spec fn Region.includes(self, other: Region) -> Bool {
+internal spec fn Region.register_fits_spec(self, register: Register, word: u64) -> Bool {
+  @registers[register].contains_spec(word)
+}
+
+internal spec fn Region.covers_spec(self, other: Region) -> Bool {
   every register: Register, word: u64 {
-    if other.takes(register, word) { @takes(register, word) }
+    if other.register_fits_spec(register, word) { @register_fits_spec(register, word) }
   }
 }
 
 internal spec fn Region.is_region_of(self, shape: Shape, effect: Effect) -> Bool {
   every register: Register, word: u64 {
-    @takes(register, word) == shape.takes(effect, register, word)
+    @register_fits_spec(register, word) == shape.register_fits_spec(effect, register, word)
   }
+}
+
+internal spec fn is_needless_spec(regions: [Region], at: Int) -> Bool {
+  any other in 0..regions.size { makes_needless_spec(regions, other, at) }
+}
+
+internal spec fn makes_needless_spec(regions: [Region], one: Int, other: Int) -> Bool {
+  0 <= one < regions.size
+    and 0 <= other < regions.size
+    and regions[one].covers_spec(regions[other])
+    and (one < other or not regions[other].covers_spec(regions[one]))
 }

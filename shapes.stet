@@ -16,7 +16,7 @@ internal type Effect = allows | forbids
 
 // Returns the record's own filter.
 internal fn Shape.filter(self) -> Program {
-  claim every registers: Registers { result.accepts(registers) == @admits(registers) }
+  claim every registers: Registers { result.accepts(registers) == @fits_spec(:allows, registers) }
   claim rejects_only_last(result.instructions)
   claim result.instructions.size <= 2 + 6 * @slots.size
   claim never panics
@@ -25,11 +25,11 @@ internal fn Shape.filter(self) -> Program {
   ranges.translate(@slots.map(slot => slot.range))
 }
 
-// Returns a program that accepts the arguments that this shape catches if it's forbidden. The
+// Returns a program that accepts the arguments that fit this shape if it's forbidden. The
 // kernel ignores the upper bits of a narrow argument, so a register that's outside its type may
 // stand for any value.
 fn Shape.ban_filter(self) -> Program {
-  claim every registers: Registers { result.accepts(registers) == @bans(registers) }
+  claim every registers: Registers { result.accepts(registers) == @fits_spec(:forbids, registers) }
   claim rejects_only_last(result.instructions)
   claim result.instructions.size <= 2 + 12 * @slots.size
   claim never panics
@@ -39,7 +39,7 @@ fn Shape.ban_filter(self) -> Program {
   for register, slot in reverse @slots {
     invariant every registers: Registers {
       verdict(program.instructions, registers)
-        == every at in register..@slots.size { @slots[at].bans(registers[at]) }
+        == every at in register..@slots.size { @slots[at].fits_spec(:forbids, registers[at]) }
     }
 
     // This shows that the function returns, which the claims about `Shape.part` need.
@@ -53,7 +53,7 @@ fn Shape.ban_filter(self) -> Program {
 
 // Returns the position of the first field that's out of range.
 internal fn Shape.first_misfit(self, registers: Registers) -> Int? {
-  claim (result is none) == @admits(registers)
+  claim (result is none) == @fits_spec(:allows, registers)
   claim if result is some(at) { @first_fails_at(at, registers) }
 
   for at, slot in @slots {
@@ -64,8 +64,8 @@ internal fn Shape.first_misfit(self, registers: Registers) -> Int? {
 }
 
 // Whether the arguments fit this shape if it's forbidden.
-internal fn Shape.catches(self, registers: Registers) -> Bool {
-  claim result == @bans(registers)
+internal fn Shape.fits_ban(self, registers: Registers) -> Bool {
+  claim result == @fits_spec(:forbids, registers)
 
   for at, slot in @slots {
     if slot.base.contains(registers[at]) and not slot.range.contains(registers[at]) { return false }
@@ -92,7 +92,7 @@ internal fn program_for(allowed: [Shape], forbidden: [Shape]) -> Program {
   for done, shape in allowed {
     invariant every registers: Registers {
       verdict(any_allowed.instructions, registers)
-        == any at in 0..done { allowed[at].admits(registers) }
+        == any at in 0..done { allowed[at].fits_spec(:allows, registers) }
     }
 
     invariant any_allowed.instructions.size <= 1 + 37 * done
@@ -105,7 +105,7 @@ internal fn program_for(allowed: [Shape], forbidden: [Shape]) -> Program {
   for done, shape in forbidden {
     invariant every registers: Registers {
       verdict(any_forbidden.instructions, registers)
-        == any at in 0..done { forbidden[at].bans(registers) }
+        == any at in 0..done { forbidden[at].fits_spec(:forbids, registers) }
     }
 
     invariant any_forbidden.instructions.size <= 1 + 73 * done
@@ -133,47 +133,44 @@ internal spec fn Shape.part(self, effect: Effect) -> [Instruction] {
   program.instructions[..program.instructions.size - 1]
 }
 
-// What it means to fit an allowed shape.
-internal spec fn Shape.admits(self, registers: Registers) -> Bool {
-  every at, slot in @slots { slot.range.admits(registers[at]) }
+// What it means for arguments to fit a shape that has this effect.
+internal spec fn Shape.fits_spec(self, effect: Effect, registers: Registers) -> Bool {
+  every at, slot in @slots { slot.fits_spec(effect, registers[at]) }
 }
 
-// What it means to fit a forbidden shape.
-internal spec fn Shape.bans(self, registers: Registers) -> Bool {
-  every at, slot in @slots { slot.bans(registers[at]) }
+// The same, for one register. One that's past the last field may hold anything.
+internal spec fn Shape.register_fits_spec(
+  self,
+  effect: Effect,
+  register: Register,
+  word: u64,
+) -> Bool {
+  register >= @slots.size or @slots[register].fits_spec(effect, word)
 }
 
-spec fn Slot.bans(self, word: u64) -> Bool { @range.admits(word) or not @base.admits(word) }
-
-internal spec fn Shape.fits(self, effect: Effect, registers: Registers) -> Bool {
+spec fn Slot.fits_spec(self, effect: Effect, word: u64) -> Bool {
   match effect {
-    :allows => @admits(registers)
-    :forbids => @bans(registers)
-  }
-}
-
-// Whether a word fits one register of a shape that has this effect.
-internal spec fn Shape.takes(self, effect: Effect, register: Register, word: u64) -> Bool {
-  register >= @slots.size or match effect {
-    :allows => @slots[register].range.admits(word)
-    :forbids => @slots[register].bans(word)
+    :allows => @range.contains_spec(word)
+    :forbids => @range.contains_spec(word) or not @base.contains_spec(word)
   }
 }
 
 // What it means for one shape to cover another that has the same effect.
-internal spec fn Shape.covers(self, other: Shape, effect: Effect) -> Bool {
+internal spec fn Shape.covers_spec(self, other: Shape, effect: Effect) -> Bool {
   every register: Register, word: u64 {
-    if other.takes(effect, register, word) { @takes(effect, register, word) }
+    if other.register_fits_spec(effect, register, word) {
+      @register_fits_spec(effect, register, word)
+    }
   }
 }
 
 internal spec fn Shape.first_fails_at(self, at: Int, registers: Registers) -> Bool {
   0 <= at < @slots.size
-    and not @slots[at].range.admits(registers[at])
-    and every earlier in 0..at { @slots[earlier].range.admits(registers[earlier]) }
+    and not @slots[at].range.contains_spec(registers[at])
+    and every earlier in 0..at { @slots[earlier].range.contains_spec(registers[earlier]) }
 }
 
 internal spec fn permits(allowed: [Shape], forbidden: [Shape], registers: Registers) -> Bool {
-  (any shape in allowed { shape.admits(registers) })
-    and not any shape in forbidden { shape.bans(registers) }
+  (any shape in allowed { shape.fits_spec(:allows, registers) })
+    and not any shape in forbidden { shape.fits_spec(:forbids, registers) }
 }

@@ -2,32 +2,17 @@
 
 part of needless
 
-proof fn only_firsts_are_kept(regions: [Region], count: Int) {
-  require 0 <= count <= regions.size
-  decreases count
-
-  claim range_list(0, count)
-      .filter(at => is_first(regions, at))
-      .filter(at => not is_outranked(regions, at))
-    == range_list(0, count).filter(at => not is_outranked(regions, at))
-
-  if count > 0 {
-    only_firsts_are_kept(regions, count - 1)
-    prove is_first(regions, count - 1) or is_outranked(regions, count - 1)
-  }
-}
-
 // A needless shape may be covered by another needless one, but that chain ends at one that's kept.
 proof fn nothing_is_lost(shapes: [Shape], effect: Effect, registers: Registers) {
-  spec kept = without_needless(shapes, effect)
+  spec kept = without_needless_spec(shapes, effect)
 
-  claim (any shape in kept { shape.fits(effect, registers) })
-    == any shape in shapes { shape.fits(effect, registers) }
+  claim (any shape in kept { shape.fits_spec(effect, registers) })
+    == any shape in shapes { shape.fits_spec(effect, registers) }
 
-  positions = range_list(0, shapes.size).filter(at => not is_needless(shapes, effect, at))
-  if shapes.find_where(shape => shape.fits(effect, registers)) is some(at) {
+  positions = range_list(0, shapes.size).filter(at => not is_needless_spec(shapes, effect, at))
+  if shapes.find_where(shape => shape.fits_spec(effect, registers)) is some(at) {
     top = best_cover(shapes, effect, at, shapes.size)
-    prove not is_needless(shapes, effect, top)
+    prove not is_needless_spec(shapes, effect, top)
     covering_keeps_what_fits(shapes[top], shapes[at], effect, registers)
     prove range_list(0, shapes.size)[top] == top
     prove positions.has(top)
@@ -39,12 +24,12 @@ spec fn best_cover(shapes: [Shape], effect: Effect, at: Int, count: Int) -> Int 
   require 0 <= at < shapes.size, 0 <= count <= shapes.size
   decreases count
 
-  claim 0 <= result < shapes.size and shapes[result].covers(shapes[at], effect)
-  claim every other in 0..count { not makes_needless(shapes, effect, other, result) }
+  claim 0 <= result < shapes.size and shapes[result].covers_spec(shapes[at], effect)
+  claim every other in 0..count { not makes_needless_spec(shapes, effect, other, result) }
 
   if count == 0 { return at }
   best = best_cover(shapes, effect, at, count - 1)
-  if makes_needless(shapes, effect, count - 1, best) { count - 1 } else { best }
+  if makes_needless_spec(shapes, effect, count - 1, best) { count - 1 } else { best }
 }
 
 proof fn covering_keeps_what_fits(
@@ -53,22 +38,22 @@ proof fn covering_keeps_what_fits(
   effect: Effect,
   registers: Registers,
 ) {
-  require wide.covers(narrow, effect), narrow.fits(effect, registers)
+  require wide.covers_spec(narrow, effect), narrow.fits_spec(effect, registers)
 
-  claim wide.fits(effect, registers)
+  claim wide.fits_spec(effect, registers)
 }
 
 spec fn kept_before(count: Int, shapes: [Shape], effect: Effect) -> [Shape] {
   require 0 <= count <= shapes.size
 
-  range_list(0, count).filter(at => not is_needless(shapes, effect, at)).map(at => shapes[at])
+  range_list(0, count).filter(at => not is_needless_spec(shapes, effect, at)).map(at => shapes[at])
 }
 
 proof fn kept_step(count: Int, shapes: [Shape], effect: Effect) {
   require 0 < count <= shapes.size
 
   claim kept_before(count, shapes, effect)
-    == if is_needless(shapes, effect, count - 1) {
+    == if is_needless_spec(shapes, effect, count - 1) {
       kept_before(count - 1, shapes, effect)
     } else {
       kept_before(count - 1, shapes, effect) + [shapes[count - 1]]
@@ -100,12 +85,12 @@ proof fn nothing_is_added(shapes: [Shape], effect: Effect, count: Int) {
 internal proof fn a_repeat_is_left_out(shapes: [Shape], repeat: Shape, effect: Effect) {
   require shapes.has(repeat)
 
-  claim without_needless(shapes + [repeat], effect) == without_needless(shapes, effect)
+  claim without_needless_spec(shapes + [repeat], effect) == without_needless_spec(shapes, effect)
 
   longer = shapes + [repeat]
   if shapes.find(repeat) is some(first) {
     // The original makes the repeat needless, and also any shape that the repeat would.
-    prove makes_needless(longer, effect, first, shapes.size)
+    prove makes_needless_spec(longer, effect, first, shapes.size)
     same_are_kept(shapes.size, longer, shapes, effect)
   }
 }
@@ -113,7 +98,7 @@ internal proof fn a_repeat_is_left_out(shapes: [Shape], repeat: Shape, effect: E
 proof fn same_are_kept(count: Int, a: [Shape], b: [Shape], effect: Effect) {
   require 0 <= count <= a.size, count <= b.size
   require every at in 0..count {
-    a[at] == b[at] and is_needless(a, effect, at) == is_needless(b, effect, at)
+    a[at] == b[at] and is_needless_spec(a, effect, at) == is_needless_spec(b, effect, at)
   }
 
   decreases count
