@@ -9,6 +9,7 @@ import ./fields { Argument, Unclaimed }
 import ./machine { Program, Registers, register_count }
 import ./records { Record }
 import ./shapes { Shape, Slot }
+import ./words { Words }
 
 pub type Reason = records.Reason
 
@@ -77,7 +78,7 @@ internal fn shape_of(record: Record) -> Shape fails Refusal {
     match record.reading_of(at) {
       :refused(reason) => problems.push(:field(field.name, reason))
       :range(_, _) if at >= register_count => problems.push(:field(field.name, :no_register))
-      :range(range, base) => slots.push(Slot { name: field.name, range, base })
+      :range(range, base) => slots.push(Slot { name: field.name, words: Words { base, range } })
     }
   }
 
@@ -95,7 +96,7 @@ internal spec fn is_shape_of(record: Record, shape: Shape) -> Bool {
 spec fn is_slot_of(record: Record, at: Int, slot: Slot) -> Bool {
   0 <= at < record.fields.size
     and record.fields[at].name == slot.name
-    and record.reading_of(at) == :range(slot.range, slot.base)
+    and record.reading_of(at) == :range(slot.words.range, slot.words.base)
 }
 
 // The problems are those of the fields, in their order, and then the record's own rules.

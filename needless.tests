@@ -2,6 +2,7 @@ import random
 import ./ranges { Range }
 import ./sample_ranges { any_i8, any_int, any_u64, any_u8 }
 import ./shapes { Slot }
+import ./words { Words }
 
 const bases = [any_int, any_u64, any_i8, any_u8]
 
@@ -13,7 +14,7 @@ fn random_slot(edit rng: random.Rng, base_count: Int) -> Slot {
   base = bases[rng.below(base_count)]
   low = rng.below(12) - if base.is_signed { 3 } else { 0 }
   range = Range { is_signed: base.is_signed, low, high: low + rng.below(4) - 1 }
-  Slot { name: "field", range, base }
+  Slot { name: "field", words: Words { base, range } }
 }
 
 test "grouping finds the same shapes as comparing every pair" {

@@ -160,7 +160,7 @@ fn calls_with_only_bans(entries: [Entry]) -> List<u32> {
     if entry.effect is :allows { allowed.add(entry.call) }
   }
 
-  var calls = entries.map(entry => entry.call).filter(call => not allowed.has(call)).sorted()
+  var calls = entries.filter(entry => not allowed.has(entry.call)).map(entry => entry.call).sorted()
   calls.dedup()
   calls
 }

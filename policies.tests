@@ -3,9 +3,11 @@
 import ./ranges { Range }
 import ./sample_ranges { any_u32 }
 import ./shapes { Slot }
+import ./words { Words }
 
 fn request_between(low: Int, high: Int, effect: Effect) -> Entry {
-  slot = Slot { name: "request", range: Range { is_signed: false, low, high }, base: any_u32 }
+  words = Words { base: any_u32, range: Range { is_signed: false, low, high } }
+  slot = Slot { name: "request", words }
   Entry { call: 0, effect, outcome: :shape(Shape { name: "Request", slots: [slot] }) }
 }
 

@@ -1,14 +1,8 @@
 // Which arguments fit a shape, in a form that can be compared with another shape's.
 
 import ./machine { Register, register_count }
-import ./ranges { Range }
 import ./shapes { Effect, Shape }
-
-// The words that fit one register. They're those within `range`, and those outside `base`.
-data Words { base: Range, range: Range }
-
-const whole_register = Range { is_signed: false, low: 0, high: u64.max_value() }
-const every_word = Words { base: whole_register, range: whole_register }
+import ./words { Words, every_word, whole_register }
 
 internal type Region { registers: [Words; register_count] }
 
@@ -18,8 +12,8 @@ internal fn Region.new(shape: Shape, effect: Effect) -> Region {
   var registers = [every_word; register_count]
   for register, slot in shape.slots {
     registers[register] = match effect {
-      :allows => Words { base: whole_register, range: slot.range }
-      :forbids => Words { base: slot.base, range: slot.range }
+      :allows => Words { base: whole_register, range: slot.words.range }
+      :forbids => slot.words
     }
   }
 
@@ -32,30 +26,6 @@ internal fn Region.covers(self, other: Region) -> Bool {
 
   for register, words in @registers {
     if not words.covers(other.registers[register]) { return false }
-  }
-
-  true
-}
-
-// Think of the words as a circle, on which a signed range is unbroken too. A run of words that only
-// `other` has must start where a run of its own starts, or just after one of ours ends. If it
-// starts nowhere it's the whole circle, and any word shows it.
-fn Words.covers(self, other: Words) -> Bool {
-  claim result == every word: u64 {
-    if other.contains_spec(word) { @contains_spec(word) }
-  }
-
-  // This settles most pairs that cover, in far fewer steps.
-  if @range.low <= other.range.low
-      and other.range.high <= @range.high
-      and other.base.low <= @base.low
-      and @base.high <= other.base.high {
-    return true
-  }
-
-  for edge in [other.range.low, @range.high + 1, other.base.high + 1, @base.low] {
-    word = u64.wrap(edge)
-    if other.contains(word) and not @contains(word) { return false }
   }
 
   true
@@ -87,34 +57,6 @@ internal fn Region.widen(edit self, other: Region) {
   for register in 0..register_count {
     @registers[register] = @registers[register].widened(other.registers[register])
   }
-}
-
-fn Words.widened(self, other: Words) -> Words {
-  claim every word: u64 {
-    if @contains_spec(word) or other.contains_spec(word) { result.contains_spec(word) }
-  }
-
-  if self == other { return self }
-  low = min(@range.low, other.range.low)
-  high = max(@range.high, other.range.high)
-  if low < 0 and high > Int.max_value() { return every_word }
-  base = Range {
-    ..@base,
-    low: max(@base.low, other.base.low),
-    high: min(@base.high, other.base.high),
-  }
-
-  Words { base, range: Range { is_signed: low < 0, low, high } }
-}
-
-fn Words.contains(self, word: u64) -> Bool {
-  claim result == @contains_spec(word)
-
-  @range.contains(word) or not @base.contains(word)
-}
-
-spec fn Words.contains_spec(self, word: u64) -> Bool {
-  @range.contains_spec(word) or not @base.contains_spec(word)
 }
 
 internal spec fn Region.register_fits_spec(self, register: Register, word: u64) -> Bool {

@@ -1,8 +1,10 @@
+import ./ranges { Range }
 import ./sample_ranges { any_i8, any_int, any_u32, any_u64, any_u8 }
 import ./shapes { Slot }
 
 fn field(base: Range, low: i128, high: i128) -> Slot {
-  Slot { name: "field", base, range: Range { is_signed: base.is_signed, low, high } }
+  range = Range { is_signed: base.is_signed, low, high }
+  Slot { name: "field", words: Words { base, range } }
 }
 
 fn unranged(base: Range) -> Slot { field(base, base.low, base.high) }
@@ -54,9 +56,9 @@ test "an empty range is covered in its own register, and the others are still co
 
 // The plain version, which asks about one word.
 fn fits(effect: Effect, slot: Slot, word: u64) -> Bool {
-  value = if slot.base.is_signed { i128(Int.wrap(word)) } else { i128(word) }
-  slot.range.low <= value <= slot.range.high
-    or (effect is :forbids and not (slot.base.low <= value <= slot.base.high))
+  Words { base, range } = slot.words
+  value = if base.is_signed { i128(Int.wrap(word)) } else { i128(word) }
+  range.low <= value <= range.high or (effect is :forbids and not (base.low <= value <= base.high))
 }
 
 test "covering agrees with trying every word at or beside a bound" {
