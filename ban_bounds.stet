@@ -10,7 +10,7 @@ data Bound { kind: Kind, number: i128 }
 
 type Kind = closed | below | above
 
-// Returns their names, in order.
+// Returns the names of the fields that have such a bound, in order.
 internal fn fields_with_bound_outside_type(record: Record) -> List<Text> {
   claim result == fields_with_bound_outside_type_spec(record)
   claim result.is_empty()
