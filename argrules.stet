@@ -52,14 +52,17 @@ pub fn generate<R: Unclaimed + record of Argument>() -> Program fails Refusal {
 // A generic function is proved only for the types that it's given. This one isn't generic, so its
 // claims hold for whatever a record declares, as those of `Shape.filter` do for any shape.
 internal fn shape_of(record: Record) -> Shape fails Refusal {
-  claim succeeds == record.can_be_filtered()
-  claim if succeeds { is_shape_of(record, result) }
+  // Without the two lemmas, the proof takes a long search in a user's project.
+  claim succeeds == record.can_be_filtered() by { records.readings_decide_the_refusal(record) }
   claim if succeeds {
     every registers: Registers {
       result.fits_spec(:allows, registers) == record.permits(registers)
     }
+  } by {
+    records.readings_decide_the_answer(record, registers)
   }
 
+  claim if succeeds { is_shape_of(record, result) }
   claim if fails Refusal(refusal) { refusal.explains(record) }
 
   // However many other problems there are, no pointer goes unnamed.
@@ -71,6 +74,8 @@ internal fn shape_of(record: Record) -> Shape fails Refusal {
 
   var slots = List<Slot>(), problems = List<Problem>()
   for at, field in record.fields {
+    // Without this, the proof takes a long search in a user's project.
+    invariant problems == field_problems(record, at)
     invariant if problems.is_empty() {
       slots.size == at and every done in 0..at { is_slot_of(record, done, slots[done]) }
     }

@@ -18,6 +18,12 @@ internal fn fields_with_bound_outside_type(record: Record) -> List<Text> {
 
   var names = List<Text>()
   for at, field in record.fields {
+    // These keep the proof short in a user's project too.
+    invariant names == range_list(0, at)
+      .filter(done => has_bound_outside_type(record, done))
+      .map(done => record.fields[done].name)
+    invariant names.is_empty() == every done in 0..at { not has_bound_outside_type(record, done) }
+
     :range(_, base) = field.type_reading else continue
     if field.type_rules.any(rule => has_bound_outside(base, rule))
         or record.rules_of(at).any(rule => has_bound_outside(base, rule)) {

@@ -1,5 +1,7 @@
 // Applies a record's rules, to find the range of each field.
 
+part proofs/records
+
 import type_parts { End, Rule }
 import ./machine { Registers, register_count }
 import ./ranges { Range, value_of }

@@ -85,9 +85,6 @@ internal fn program_for(allowed: [Shape], forbidden: [Shape]) -> Program {
   // A range takes at most six comparisons, and a ban checks two ranges for each of six registers.
   claim result.instructions.size <= 1 + 37 * allowed.size + 73 * forbidden.size
   claim result.instructions == joined(allowed, forbidden)
-  claim if allowed.size == 1 and forbidden.is_empty() {
-    result.instructions == allowed[0].filter().instructions
-  }
 
   any_of(allowed, :allows).unless(any_of(forbidden, :forbids))
 }
@@ -181,4 +178,11 @@ internal spec fn Shape.first_fails_at(self, at: Int, registers: Registers) -> Bo
 internal spec fn permits(allowed: [Shape], forbidden: [Shape], registers: Registers) -> Bool {
   (any shape in allowed { shape.fits_spec(:allows, registers) })
     and not any shape in forbidden { shape.fits_spec(:forbids, registers) }
+}
+
+// As a claim on `program_for`, this is proved here, but stops a user's `stet prove`.
+internal proof fn one_allowed_shape_gets_its_own_filter(allowed: [Shape], forbidden: [Shape]) {
+  require allowed.size == 1, forbidden.is_empty()
+
+  claim program_for(allowed, forbidden).instructions == allowed[0].filter().instructions
 }

@@ -26,4 +26,5 @@ fn main() {
 }
 END
 
-run stet prove || fail "the project wasn't proved"
+# Without --fresh, proofs that were cached for the package itself could hide a failure.
+run stet prove --fresh || fail "the project wasn't proved"
