@@ -1,7 +1,12 @@
 # argrules
-Describe a system call's arguments as a record, with a range on each field, and get a program for the filter machine. The program accepts a call exactly when every argument is within its range. A [policy](#policies) joins many such records, allowed or forbidden, for a whole sandbox.
+This package is for people who write sandboxes for our operating system. A sandbox limits the arguments that a program may pass to each system call, by giving the kernel a small program, called a filter, that accepts or rejects the call.
 
-Add the package with `stet add DIR os/argrules`, where DIR is this folder.
+Filters run on the [filter machine](#the-filter-machine), which sees a call's six 64-bit argument registers. It can only compare half of a register with a 32-bit constant, and it can't follow a pointer, so a filter is easy to get wrong by hand. Here you describe the arguments as a record, with a range on each field, and the package writes the filter. A policy joins many such records, allowed or forbidden, for a whole sandbox.
+
+Add the package to your project with `stet add DIR os/argrules`, where DIR is this folder.
+
+## Making a filter
+Declare a record with one field for each argument, and pass it to `generate`. The filter accepts a call exactly when every argument is within its field's range.
 
 ```stet
 import os/argrules
@@ -29,7 +34,86 @@ That prints:
     5: accept
     6: reject
 
-demo/main.stet also shows a refusal and a policy. Build it with `stet build demo/main.stet -o tmp/demo`, and run tmp/demo.
+If a field can't be filtered, as a pointer can't, you get no filter, and the [refusal](#why-a-record-is-refused) names each such field.
+
+## Making a policy
+A policy is a list of entries. Each entry has a call number, which is a `u32`, and a record, which is called its shape. The entry either allows that shape or forbids it, and one that forbids is called a ban. Numbers and shapes may repeat.
+
+```stet
+import os/argrules/policies { Policy, allow, forbid }
+
+data NoFile { fd: Int where it == -1 }
+data File { fd: Int where 0 <= it <= 1023 }
+data Anything {}
+data Inject { fd: i32, request: u32 where it == 0x5412 }
+
+const sandbox = Policy([allow<NoFile>(9), allow<File>(9), allow<Anything>(16), forbid<Inject>(16)])
+
+expect sandbox.program(9).accepts([1023, 0, 0, 0, 0, 0])
+expect sandbox.program(16).accepts([0, 0x5413, 0, 0, 0, 0])
+expect not sandbox.program(16).accepts([0, 0x5412, 0, 0, 0, 0])
+expect sandbox.explain(16, [0, 0x1_0000_5412, 0, 0, 0, 0]) == :forbidden("Inject")
+
+fn main() {
+  Console.print("{sandbox.explain(9, [3, 0, 0, 0, 0, 0])}")
+  Console.print("{sandbox.explain(9, [1024, 0, 0, 0, 0, 0])}")
+  Console.print("{sandbox.explain(16, [0, 0x5412, 0, 0, 0, 0])}")
+  Console.print("{sandbox.explain(17, [0, 0, 0, 0, 0, 0])}")
+}
+```
+That prints:
+
+    allowed by File
+    no shape fits: fd of NoFile, fd of File
+    forbidden by Inject
+    call 17 isn't listed
+
+`program(call)` returns one call's filter. It accepts the arguments exactly when they fit at least one of that call's allowed shapes and none of its forbidden ones, in whatever order the entries come. An unlisted call's program rejects everything. Printing a policy gives a line `call N:` for each listed call, lowest first, each followed by its program's listing.
+
+Arguments fit an allowed shape when that record's own filter accepts them, and a call with one allowed shape and nothing else gets that very filter. Bans follow a different rule, so read the next section before you write one.
+
+demo/main.stet shows a filter, a refusal and a policy together. In this folder, build it with `stet build demo/main.stet -o tmp/demo`, and run tmp/demo.
+
+### Before you write a ban
+Arguments fit a ban when each field's register is either within the field's range or outside the integer or `Bool` type beneath it. That's because the kernel ignores the upper bits of a narrow argument. So `Inject` also stops a request of 0x1_0000_5412, and any other that isn't a `u32`. In the same way, a ban on an `i32` stops a negative value that isn't sign-extended.
+
+**Give a ban's fields the widths that the kernel reads.** A ban on an `Int` or a `u64` covers just its range, so if the kernel reads only 32 bits, a caller can get past it by setting the others.
+
+**To ban a true boolean, write `u8 where it >= 1`,** since a kernel may take 2 to 255 as true.
+
+**A named type brings its own range and width to a ban,** so reusing one from an allowed shape weakens the ban. To ban a request for every descriptor, give that field a plain integer type with no range:
+
+```stet
+import os/argrules/policies { Policy, allow, forbid }
+
+type Descriptor = Int where 0 <= it <= 1023
+
+data Anything {}
+data SomeFds { fd: Descriptor, request: u32 where it == 0x5412 }
+data EveryFd { fd: i32, request: u32 where it == 0x5412 }
+
+const leaky = Policy([allow<Anything>(16), forbid<SomeFds>(16)])
+const sandbox = Policy([allow<Anything>(16), forbid<EveryFd>(16)])
+
+expect leaky.program(16).accepts([1024, 0x5412, 0, 0, 0, 0])
+expect leaky.program(16).accepts([0x1_0000_0003, 0x5412, 0, 0, 0, 0])  // The kernel reads 3.
+expect not sandbox.program(16).accepts([1024, 0x5412, 0, 0, 0, 0])
+expect not sandbox.program(16).accepts([0x1_0000_0003, 0x5412, 0, 0, 0, 0])
+
+fn main() { Console.print("{sandbox.explain(16, [1024, 0x5412, 0, 0, 0, 0])}") }
+```
+That prints:
+
+    forbidden by EveryFd
+
+**A ban's bounds have to fit its fields' types,** or the policy is refused. The kernel reads -1 in a `u32` as 0xffff_ffff, which a ban from -1 to 0 wouldn't stop. So write the values as the type holds them, in two bans if need be. A bound counts whether it's on the field, its type or the record, even beside a tighter one or in a needless entry. `it < 256` counts as 255, and `it > -1` as 0. An allowed shape may have any bounds.
+
+That check has one limit. If one condition has two bounds on the same side, Stet reports only the tighter, and the package has to read the looser one from the condition's text. It can read only a plain number, in a comparison that has spaces around its operator and around any `and` beside it. So these go unseen, and the ban isn't refused for them:
+- A named constant, as in `u32 where it >= no_user and it == 0`, even if `no_user` is -1.
+- An expression, as in `u8 where it <= 255 + 1 and it <= 5`.
+- A plain number with no spaces, as in `u8 where it<=256 and it<=5`. `stet fmt` adds the spaces, and then it's seen.
+
+Such a ban stops just the same calls as it would without the looser bound.
 
 ## Describing a call
 Use a `data` record or a tuple. The first field is register 0, and registers past the last field may hold anything. A record with private or read-only fields doesn't compile here, since it could have a claim that the package can't see. Nor does a refinement of a whole record, or a record with a field of another module's distinct type that isn't `pub`.
@@ -40,7 +124,7 @@ A range is a `where` that compares the value with constants, by `<`, `<=`, `==`,
 
 Don't write a range that no value meets, such as `1 <= it <= 0` or `u32 where it == -1`. Stet itself stops `stet check` and `stet build` with `never-holds`. Only commands that skip that check, such as `stet run`, `stet test` and `stet build --dev`, get as far as the package. There the record's filter rejects every call, though `it < -0x8000_0000_0000_0000` is refused as not a range. To reject a call, leave it out of the policy.
 
-## Refusals
+### Why a record is refused
 `generate` fails with a `Refusal`, which prints as a message and lists all of the record's `problems`. In a `const`, that stops the build.
 
 | Problem | When |
@@ -65,67 +149,8 @@ Stet only reports a rule as a range if it compares the value itself with known i
 | `it < a and it < b`, or any two bounds on the same side, where `a` or `b` is 2^63 or more | Just the tighter bound |
 | `where a < 3 and b < 9` on a record | `where a < 3, b < 9` |
 
-## Policies
-A policy is a list of entries. Each has a call number, which is a `u32`, and a record, its shape, which is allowed or forbidden. Numbers and shapes may repeat.
-
-```stet
-import os/argrules/policies { Policy, allow, forbid }
-
-data NoFile { fd: Int where it == -1 }
-data File { fd: Int where 0 <= it <= 1023 }
-data Anything {}
-data Inject { fd: i32, request: u32 where it == 0x5412 }
-
-const sandbox = Policy([allow<NoFile>(9), allow<File>(9), allow<Anything>(16), forbid<Inject>(16)])
-
-expect sandbox.program(9).accepts([1023, 0, 0, 0, 0, 0])
-expect "{sandbox.explain(9, [1024, 0, 0, 0, 0, 0])}" == "no shape fits: fd of NoFile, fd of File"
-expect sandbox.program(16).accepts([0, 0x5413, 0, 0, 0, 0])
-expect not sandbox.program(16).accepts([0, 0x5412, 0, 0, 0, 0])
-expect sandbox.explain(16, [0, 0x1_0000_5412, 0, 0, 0, 0]) == :forbidden("Inject")
-
-fn main() { Console.print("{sandbox}") }
-```
-That prints a line `call N:` for each listed call, lowest first, each followed by its program's listing.
-
-`program(call)` accepts the arguments exactly when they fit at least one of that call's allowed shapes and none of its forbidden ones, in whatever order the entries come. An unlisted call's program rejects everything.
-- Arguments fit an **allowed** shape when that record's own filter accepts them. A call with one allowed shape and nothing else gets that very filter.
-- They fit a **forbidden** shape when each field's register is either within the field's range or outside the integer or `Bool` type beneath it. The kernel ignores the upper bits of a narrow argument, so `Inject` also stops a request of 0x1_0000_5412, and any other that isn't a `u32`. **Give a ban's fields the widths that the kernel reads,** since one on an `Int` or a `u64` covers just its range.
-
-**A named type brings its own range and width to a ban,** so reusing one from an allowed shape weakens the ban. To ban a request for every descriptor, give that field a plain integer type with no range:
-
-```stet
-import os/argrules/policies { Policy, allow, forbid }
-
-type Descriptor = Int where 0 <= it <= 1023
-
-data Anything {}
-data SomeFds { fd: Descriptor, request: u32 where it == 0x5412 }
-data EveryFd { fd: i32, request: u32 where it == 0x5412 }
-
-const leaky = Policy([allow<Anything>(16), forbid<SomeFds>(16)])
-const sandbox = Policy([allow<Anything>(16), forbid<EveryFd>(16)])
-
-expect leaky.program(16).accepts([1024, 0x5412, 0, 0, 0, 0])
-expect leaky.program(16).accepts([0x1_0000_0003, 0x5412, 0, 0, 0, 0])  // The kernel reads 3.
-expect not sandbox.program(16).accepts([1024, 0x5412, 0, 0, 0, 0])
-expect not sandbox.program(16).accepts([0x1_0000_0003, 0x5412, 0, 0, 0, 0])
-
-fn main() { Console.print("{sandbox}") }
-```
-
-**A ban's bounds have to fit its fields' types,** or the policy is refused. The kernel reads -1 in a `u32` as 0xffff_ffff, which a ban from -1 to 0 wouldn't stop. So write the values as the type holds them, in two bans if need be. Every bound counts, on the field, its type or the record, even beside a tighter one or in a needless entry. `it < 256` counts as 255, and `it > -1` as 0. An allowed shape may have any bounds.
-
-One kind of bound goes unseen: a named constant or an expression that has a tighter bound on the same side of the same condition, as `no_user` has in `it >= no_user and it == 0`. Stet doesn't report its value. It makes no difference to what the ban stops.
-
-**Needless entries cost nothing in a program,** so a policy can be put together from lists that overlap. An entry is needless when another entry of the same call covers it, and both are allowed or both are forbidden. The program is made from the rest, in the order given.
-- One shape covers another when, in each register, every value that fits the other fits it too. Descriptors 0 to 1023 cover descriptors 0 to 2. Names and signedness don't matter, and a register past the last field may hold anything.
-- For a ban, that includes the values outside a field's type. So a ban on a `u64` from 0x5400 to 0x54ff doesn't cover `Inject`, but one on a `u32` does.
-- The wider entry may come earlier or later. Of entries that cover each other, the first is kept.
-- One entry has to do the covering alone, so ranges aren't merged.
-
-Explanations and refusals go by every entry as it was given, so they may name a needless one.
-
+## More about policies
+### Explanations
 `explain(call, registers)` returns an `Explanation`, which is the first of these that applies:
 
 | Explanation | Prints as | When |
@@ -135,6 +160,7 @@ Explanations and refusals go by every entry as it was given, so they may name a 
 | `:allowed(shape)` | `allowed by SHAPE` | It's the first allowed shape that fits |
 | `:no_shape_fits(misfits)` | `no shape fits: FIELD of SHAPE, FIELD of SHAPE` | Otherwise. There's a `Misfit { field, shape }` for each allowed entry, with its first field that's out of range |
 
+### Why a policy is refused
 `Policy(entries)` fails with a `policies.Refusal`, which lists all of the `problems` and prints a line for each. In a `const`, that stops the build.
 
 | Problem | When |
@@ -144,6 +170,15 @@ Explanations and refusals go by every entry as it was given, so they may name a 
 | `:no_allowed_shape(call)` | The call has forbidden entries and no allowed one. To let the rest through, allow a record with no fields |
 
 The entries' problems come first, in the order given, and then the calls', lowest first.
+
+### Needless entries
+Needless entries cost nothing in a program, so a policy can be put together from lists that overlap. An entry is needless when another entry of the same call covers it, and both are allowed or both are forbidden. The program is made from the rest, in the order given.
+- One shape covers another when, in each register, every value that fits the other fits it too. Descriptors 0 to 1023 cover descriptors 0 to 2. Names and signedness don't matter, and a register past the last field may hold anything.
+- For a ban, that includes the values outside a field's type. So a ban on a `u64` from 0x5400 to 0x54ff doesn't cover `Inject`, but one on a `u32` does.
+- The wider entry may come earlier or later. Of entries that cover each other, the first is kept.
+- One entry has to do the covering alone, so ranges aren't merged.
+
+Explanations and refusals go by every entry as it was given, so they may name a needless one.
 
 ### Very large policies
 Stet stops the build if one `const` "takes more than a billion steps". A policy runs out at roughly these sizes:
@@ -156,8 +191,8 @@ Stet stops the build if one `const` "takes more than a billion steps". A policy 
 
 Past that, call `Policy(entries)` when the program runs, where there's no such limit, and have a test call it too, so that a refusal is found early. Or split the calls among several constants, since each has its own billion steps. Keep all of a call's entries in one, as a ban only applies within its own policy.
 
-## The machine
-The module `os/argrules/machine` defines it. A `Program` has a list of `instructions`, and `accepts(registers)` runs them from the first.
+## The filter machine
+You only need this section to read a listing, or to hand a program's instructions to the kernel. The module `os/argrules/machine` defines the machine. A `Program` has a list of `instructions`, and `accepts(registers)` runs them from the first.
 
 | Instruction | What it does |
 |-|-|
@@ -167,42 +202,25 @@ The module `os/argrules/machine` defines it. A `Program` has a list of `instruct
 A `Comparison` tests whether the `high` or `low` half of one of the six registers is `below` or `above` a 32-bit constant. With `signed_below` and `signed_above`, both are read as two's complement.
 
 ## What's proved
-The package first reads a record, to find each field's range and bounds, the integer type beneath it and the record's own rules. That reading is proved only for the sample records at the end of this section. From there on, these are proved for every record, and for all values of the registers:
-- The filter accepts a call exactly when each register is within its field's range, signed or unsigned, and meets every one of the record's own rules.
-- Applying a list of rules to a range removes just the values that their bounds, open or closed, rule out. If one of them isn't a range, the field is refused for the first such rule.
-- Each of the record's own rules goes to the one field that it names, or else refuses the record.
-- A record is refused exactly when a field was found unfit, a rule was found not to be a range on one field, or there are more than six fields.
-- A refusal lists each unfit field and each field after the sixth, in order and with one reason each, and then the record's rules that aren't ranges on one field. It has nothing else, so it names every field that was found to be a pointer, and calls no other field one.
-- Every jump lands on an instruction of the program, and every run ends with an answer and doesn't panic.
+The package first reads a record, to find each field's type and the rules on it. That reading is proved only for sample records. These four guarantees start from what was read, and hold for every record, policy and value of the registers.
 
-These are proved for every policy, once its records have been read, and for all call numbers and registers:
-- A policy's program accepts exactly when the arguments fit one of the call's allowed entries and none of its forbidden ones, so their order doesn't matter, and an unlisted call is rejected. Its jumps land inside it, as above.
-- An explanation is `:allowed` exactly when the program accepts. It's the first case that applies, and names the first shape that fits, or each allowed entry's first field that's out of range.
-- A program leaves out the needless entries and no others, and is never longer for it. It checks the forbidden entries and then the allowed ones, each in the order given.
-- Repeating an entry at the end of a policy changes none of its programs.
-- A program has at most 37 instructions for each allowed entry, 73 for each forbidden one, and one more.
-- A policy is refused exactly when an entry's record is, a ban was found to have a bound outside its type, or a call has only forbidden entries. The refusal has each such problem, and no other. It names just the ban's fields that have such a bound, once each and in order.
+**A filter is exact.** It accepts a call exactly when each register is within its field's range, signed or unsigned, and meets the record's own rules. No bound is widened, narrowed or dropped. In a filter or a policy's program, every jump lands on an instruction, and every run ends with an answer.
 
-For the sample records in proved.stet, the proof goes all the way from the declaration to the answer, for all registers:
-- `Int` and `u64` fields with no range accept every value. A field of each narrower integer type, or a `Bool`, accepts just that type's values.
-- In a few sample records, each of up to six fields goes with its own register, the ranges on a type, a field and a record all apply, a bound of 2^63 is exact, and a rule that isn't a range refuses the record.
-- In one more, a slice, a `Str` and a `read Int` are named as pointers. In a sample tuple, a `Str` is named by its position.
-- No name in these records' refusals is blank.
-- The ban `Inject` above fits just a request that's 0x5412 or isn't a `u32`. No policy with that ban lets a request whose low half is 0x5412 through that call. Other bans stop upper bits only if each field's width was read correctly, which is only tested.
-- A ban on a `u32` that's exactly 0 gets no policy if its type, or its record, also says that it's at least -1.
+**A policy lets through just what it should.** A call's program accepts exactly when the arguments fit one of its allowed entries and none of its bans. An explanation says "allowed" exactly when the program accepts, and it names the shapes and fields that its table says.
 
-The proofs trust Stet to report a `where` faithfully, and assume std's claims. They don't say how long a policy takes to build, or that it fits within Stet's limit on the work for a `const`.
+**Needless entries change nothing.** A program leaves out those entries and no others, and is never longer for it. It checks the bans and then the allowed shapes, each in the order given, in at most 73 instructions for each ban, 37 for each allowed shape and one more. Repeating an entry at the end of a policy changes no program.
+
+**Refusals are complete.** A record or a policy is refused exactly when it was found to have one of the problems in the tables above. The refusal has each of those problems and no other, so every field that was found to be a pointer is named.
+
+For the sample records in proved.stet, the proofs go all the way from the declaration to the answer. They cover each integer type and `Bool`, all six registers, ranges on a type, a field and a record, a rule that isn't a range, and three kinds of pointer. They also show that no policy with the ban `Inject` lets a request whose low half is 0x5412 through that call, and that two bans with a bound outside their type get no policy.
+
+The proofs trust Stet to report a `where` faithfully, and assume the claims of its standard library.
 
 ## What's only tested
-- That other records are read correctly. For several, the filter is compared with whether Stet itself will build the record from the same arguments. The type beneath a ban's field is checked by comparing generated policies with a plain version.
-- That a plain number beside a tighter bound in the same condition is found.
-- That a ban around the edges of each integer type is either refused, or stops the words whose low bits are those of a banned value.
-- That a call with one allowed shape gets the same instructions as `generate` gives.
-- The order of a policy's problems, and that a repeated entry's problem is repeated.
-- Which other types count as pointers or aren't integers, and which spellings of a range are refused.
-- That a bound which isn't a decimal integer, or doesn't fit in an `i128`, is refused.
-- That a record with a claim, a refinement of a whole record, another module's private distinct type, a user's own reading for a type, a call number that isn't a `u32`, a range that no value meets and a record's or a policy's refusal in a `const` don't compile. That's test/misuse.sh, which `stet test --scripts` runs.
-- That a policy of 80,000 entries can be built, run, explained and printed. That's test/large_policy.stet. In policies.tests, one call has 20,000 different entries, and one in a constant has 3,000. Those differ in just one field.
-- That a constant can hold 2,500 shapes for one call that differ in two fields, 80,000 entries that differ in one, or 60,000 that differ in up to four. That's the scripts test/constant_*.sh. The sizes at which one runs out were measured by hand.
-- The examples and the replacements for ranges on this page. That's test/readme.sh.
-- The listings, and the wording of refusals and explanations.
+**Reading any other record is only tested.** That includes which types count as pointers, which spellings of a range are refused, and finding a looser bound in a condition's text. It also includes the width of a ban's field, which is what stops a caller from setting the upper bits. The tests compare filters with whether Stet itself will build the record from the same arguments, and compare generated policies with a plain version of the rules. They also check that a ban at the edges of each integer type is refused, or else stops what the kernel would read as a banned value.
+
+**The wording is only tested,** for listings, refusals and explanations. So is the order of a policy's problems, that a repeated entry's problem is repeated, and that a policy with one allowed shape gives the same instructions as `generate`.
+
+**Size and speed aren't proved.** Scripts make policies of up to 270,000 entries when the program runs, and constants of 60,000 to 80,000 entries, or of 2,500 shapes for one call. The sizes at which a constant runs out were measured by hand.
+
+Other scripts check that the misuses on this page don't compile, that its examples and its replacements for ranges work as shown, and that a small project which says `must not panic` can be proved with the package in it.

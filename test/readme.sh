@@ -28,7 +28,31 @@ example() {
     | sed 's|^import os/|import |'
 }
 
-for n in $(seq "$(grep -c '^```stet' README.md)"); do example "$n" | works "example $n"; done
+# Prints the indented lines that follow the nth example, which are what it should print.
+shown() {
+  awk -v n="$1" '/^```stet/ { seen++ } /^That prints:/ { on = seen == n; next } /^[^ ]/ { on = 0 }
+    on && sub(/^    /, "")' README.md
+}
+
+for n in $(seq "$(grep -c '^```stet' README.md)"); do
+  example "$n" | works "example $n"
+  run "$folder/main" || fail "example $n: it didn't run"
+  [ "$(cat "$folder/report")" = "$(shown "$n")" ] || fail "example $n: it printed this instead"
+done
+
+# A .tests file can't hold the last of these, since `stet fmt` would add the spaces.
+works "the looser bounds that go unseen" <<'END'
+import argrules/policies { Policy, allow, forbid }
+data Anything {}
+data Tight { value: u8 where it <= 5 }
+data Computed { value: u8 where it <= 255 + 1 and it <= 5 }
+data Unspaced { value: u8 where it<=256 and it<=5 }
+test "the ban is the one with just the tighter bound" {
+  policy = Policy([allow<Anything>(1), each(forbid<Computed>(1), forbid<Unspaced>(1))])
+  expect "{policy}" == "{Policy([allow<Anything>(1), forbid<Tight>(1)])}"
+}
+fn main() {}
+END
 
 works "a ban for every descriptor" <<END
 import argrules/policies { Policy, allow, forbid }
