@@ -19,8 +19,6 @@ import ./shapes { Effect, Shape, joined, permits }
 
 // One shape of one call. A record's refusal is kept here, so that the policy can report them all.
 pub type Entry { call: u32, effect: Effect, outcome: Outcome }
-  // That problem belongs to a whole call, and never to one entry.
-  claim @outcome is not :refused(:no_allowed_shape(_))
 
 // Allows the call when its arguments pass R's filter.
 pub fn allow<R: Unclaimed + record of Argument>(call: u32) -> Entry {
@@ -90,11 +88,8 @@ pub fn Policy.new(entries: [Entry]) -> Policy fails Refusal {
   claim if fails Refusal { problems: found } {
     every problem: Problem {
       found.has(problem)
-        == if problem is :no_allowed_shape(call) {
-          has_only_bans(entries, call)
-        } else {
-          any entry in entries { entry.outcome == :refused(problem) }
-        }
+        == ((any entry in entries { entry.outcome == :refused(problem) })
+          or (problem is :no_allowed_shape(call) and has_only_bans(entries, call)))
     }
   }
 
