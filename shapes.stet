@@ -102,12 +102,15 @@ fn any_of(shapes: [Shape], effect: Effect) -> Program {
 
   var program = Program.reject_all()
   for done, shape in shapes {
+    // The program so far accepts what fits one of the earlier shapes.
     invariant every registers: Registers {
       verdict(program.instructions, registers)
         == any at in 0..done { shapes[at].fits_spec(effect, registers) }
     }
 
     invariant program.instructions.size <= 1 + longest_parts(done, effect)
+
+    // Each shape's part takes the place of the last `reject`, which then follows it.
     invariant program.instructions == parts_for(shapes[..done], effect) + [:reject]
 
     program.or_else(if effect is :allows { shape.filter() } else { shape.ban_filter() })

@@ -9,13 +9,11 @@ proof fn nothing_is_lost(shapes: [Shape], effect: Effect, registers: Registers) 
   claim (any shape in kept { shape.fits_spec(effect, registers) })
     == any shape in shapes { shape.fits_spec(effect, registers) }
 
-  positions = range_list(0, shapes.size).filter(at => not is_needless_spec(shapes, effect, at))
   if shapes.find_where(shape => shape.fits_spec(effect, registers)) is some(at) {
     top = best_cover(shapes, effect, at, shapes.size)
     prove not is_needless_spec(shapes, effect, top)
     covering_keeps_what_fits(shapes[top], shapes[at], effect, registers)
     prove range_list(0, shapes.size)[top] == top
-    prove positions.has(top)
   }
 }
 
@@ -75,9 +73,13 @@ proof fn nothing_is_added(shapes: [Shape], effect: Effect, count: Int) {
     nothing_is_added(shapes, effect, count - 1)
     kept_step(count, shapes, effect)
 
-    // Without these, the proof is found here but not always in a user's project.
+    // Without these three steps, the proof is found here but not always in a user's project.
     one_more_part(shapes[..count - 1], shapes[count - 1], effect)
+
+    // The same goes for the shapes that are kept.
     one_more_part(kept_before(count - 1, shapes, effect), shapes[count - 1], effect)
+
+    // This ties the first of those to the claim.
     prove shapes[..count] == shapes[..count - 1] + [shapes[count - 1]]
   }
 }
